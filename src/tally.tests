@@ -1,0 +1,50 @@
+const header = "id,distance,type,clock,depth\n"
+
+test "reads each kind of feature, and sorts by distance" {
+  tally = parse(header + "W2,12.1,weld,,\nD1,3.25,corrosion,4:30,22.5\nV1,6,valve,,\nW1,0,weld,,\n")
+  expect tally.welds == [Weld { id: "W1", distance: 0 }, Weld { id: "W2", distance: 12.1 }]
+  expect tally.valves == [6]
+  expect tally.defects == [Defect { id: "D1", distance: 3.25, clock: 270, depth: 22.5 }]
+}
+
+test "reads any usual separator, case, order of columns and line ending" {
+  text = "\u{feff}Depth, Type ,Remark,Clock,Distance\r\n20 %,Metal Loss,x,12:10,1.23449\r\n,,,,\r\n"
+  expect parse(text.replace(",", each(",", ";", "\t", "|"))).defects
+    == [Defect { id: "line 2", distance: 1.234, clock: 10, depth: 20 }]
+}
+
+test "a comma is a decimal mark only between semicolons" {
+  expect parse("distance;type\n1,5;valve\n").valves == [1.5]
+  expect parse("distance\ttype\n1,500\tvalve\n") fails Invalid { line: 2, .. }
+}
+
+test "an unknown type is refused unless it's ignored" {
+  text = header + "B1,5,Bend,,\n"
+  expect refusal(text) == `2: unknown type "bend" (--ignore passes over a type)`
+  expect parse(text, ["BEND"]) == Tally { welds: [], valves: [], defects: [] }
+}
+
+fn refusal(text: Str) -> Text {
+  _ = parse(text) catch e { return "{e.line}: {e.message}" }
+  "accepted"
+}
+
+test "a bad row is refused with its line" {
+  expect refusal("") == "1: the header has no column named distance"
+  expect refusal("distance,kind\n") == "1: the header has no column named type"
+  expect refusal("distance,type\n1,pit\n") == "2: this row needs a column named clock"
+  expect refusal(header + "D,1,pit,3:00,\n") == "2: the depth is blank"
+  expect refusal(header + "D,1,pit,3:00,101\n") == `2: the depth "101" isn't from 0 to 100 percent`
+  expect refusal(header + "D,1,pit,14:00,9\n")
+    == `2: the clock "14:00" isn't a position such as 4:30`
+  expect refusal(header + "A,1,weld,,\n\nB,1.0,weld,,\n") == "4: line 2 already has a weld at 1.000"
+  expect refusal(header + "A,{each("x", "nan", "inf", "1e10", "-1e300")},weld,,\n")
+    .starts_with("2: the distance")
+  expect refusal(header + "A,1,weld,,\nB,\"2,weld,,\n").starts_with("3: ")
+}
+
+test "damaged input is read or refused, and never panics" (position: u16, byte: u8) {
+  var bytes = copy "{header}W1,0,weld,,\nD1,3.25,pit,4:30:00,22.5%\nV1,6,valve,,\n".bytes
+  bytes[Int(position) % bytes.size] = byte
+  _ = refusal(bytes.utf8_lossy())
+}
