@@ -1,0 +1,118 @@
+// Cuts the pipeline into stretches at the matched welds, and says which have been replaced.
+import ./tally { Distance, Metres, Percent, Weld }
+
+pub type Run = older | newer
+
+// One weld, as its index in each run's list of welds.
+pub data Match { older: Size, newer: Size }
+
+pub data Span { start: Distance, end: Distance } where start < end
+
+pub fn Span.length(self) -> Metres { @end - @start }
+
+// The pipe between two successive matched welds, as each run measured it.
+pub data Stretch { older: Span, newer: Span, is_replaced: Bool }
+
+pub fn Stretch.span(self, run: Run) -> Span {
+  match run {
+    :older => @older
+    :newer => @newer
+  }
+}
+
+pub type Tolerance = Metres where 0 < it <= 1_000_000_000, "has to be from 0.001 to a billion"
+pub type Slip = Percent where 0 <= it <= 100, "has to be from 0 to 100"
+
+// How far two measurements of the same piece of pipe may differ.
+pub data Odometry { tolerance: Tolerance = 0.1, max_slip: Slip = 3 }
+
+pub fn Odometry.lengths_agree(self, older: Metres, newer: Metres) -> Bool {
+  (newer - older).abs().units <= @tolerance.units + older.units * @max_slip.units / 10_000
+}
+
+pub type Alignment { pub readonly matches: List<Match>, pub readonly stretches: List<Stretch> }
+
+pub fn Alignment.new(
+  older: [Weld],
+  newer: [Weld],
+  take matches: List<Match>,
+  odometry: Odometry,
+) -> Alignment {
+  var stretches = List<Stretch>()
+  for at in 1..matches.size {
+    from = matches[at - 1]
+    to = matches[at]
+    stretches.push(Stretch {
+      older: Span { start: older[from.older].distance, end: older[to.older].distance },
+      newer: Span { start: newer[from.newer].distance, end: newer[to.newer].distance },
+      is_replaced: looks_replaced(older, newer, from, to, odometry),
+    })
+  }
+
+  Alignment { matches, stretches }
+}
+
+// Pipe is the original if it has kept its length, and one run's missed welds explain the rest.
+fn looks_replaced(
+  older: [Weld],
+  newer: [Weld],
+  from: Match,
+  to: Match,
+  odometry: Odometry,
+) -> Bool {
+  length = older[to.older].distance - older[from.older].distance
+  if not odometry.lengths_agree(length, newer[to.newer].distance - newer[from.newer].distance) {
+    return true
+  }
+
+  only_in_older = to.older - from.older - 1
+  only_in_newer = to.newer - from.newer - 1
+  if only_in_older > 0 and only_in_newer > 0 { return true }
+  missed = only_in_older + only_in_newer
+  if missed == 0 { return false }
+  typical = typical_section_around(older, from.older, to.older) else return true
+  not has_room_for(missed, length, typical)
+}
+
+// Each missed weld adds about a whole section to the apparent length, while a repair puts more
+// welds into the same length. The extra fifth of a section allows for sections that run long.
+fn has_room_for(missed_welds: Int, length: Metres, typical_section: Metres) -> Bool {
+  i128(length.units) * 5 > i128(typical_section.units) * (missed_welds * 5 + 1)
+}
+
+// The median of the ten sections on each side, since a line may be built from longer pipe in some
+// places than in others.
+fn typical_section_around(welds: [Weld], first: Size, last: Size) -> Metres? {
+  before = section_lengths(welds[..first + 1].last_items(11))
+  after = section_lengths(welds[last..].first_items(11))
+  lengths = (before + after).sorted()
+  lengths.get((lengths.size - 1) / 2)
+}
+
+fn section_lengths(welds: [Weld]) -> List<Metres> {
+  List.filled_by(welds.size - 1, at => welds[at + 1].distance - welds[at].distance)
+}
+
+pub type Place =
+  | original(Metres)  // in pipe that both runs saw, at this reading of the newer run's odometer
+  | replaced
+  | outside  // before the first matched weld or after the last
+
+// Finds what lies at a reading of one run's odometer. The welds at the ends of a replaced stretch
+// are part of it.
+pub fn Alignment.locate(self, run: Run, distance: Distance) -> Place {
+  at = @stretches.partition_point(stretch => stretch.span(run).end < distance)
+  stretch = @stretches.get(at) else return :outside
+  span = stretch.span(run)
+  if distance < span.start { return :outside }
+  if stretch.is_replaced { return :replaced }
+  if distance == span.end and @stretches.get(at + 1) is some(next) and next.is_replaced {
+    return :replaced
+  }
+
+  // Slip is taken to be even from one matched weld to the next.
+  offset = stretch.newer.length()
+      .mul_div((distance - span.start).units, span.length().units, :half_even)
+    else panic("a share of a length fits")
+  :original(stretch.newer.start + offset)
+}
