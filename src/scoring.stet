@@ -1,0 +1,131 @@
+// Says how well pieces of two runs fit. A score is the logarithm of how much likelier the lengths
+// are if the pipe is the same than if they agree by chance, so scores add up along a line.
+import ./alignment { Match }
+import ./tally { Tally }
+
+const missed_weld_cost = 2.0
+const near_miss_cost = 2.5
+const sudden_slip_cost = 6.0
+const change_of_scale_cost = 1.0
+const gap_cost = 7.0
+const shared_valve_gain = 6.0
+const lone_valve_cost = 3.0
+
+// However rare its length, one section isn't worth a gap.
+const max_section_gain = 6.0
+
+// One run's welds in metres, with the number of valves that come before each.
+pub data Pattern { welds: List<F64>, valves_before: List<Int> }
+
+pub fn Pattern.new(run: Tally) -> Pattern {
+  Pattern {
+    welds: run.welds.map(weld => F64(weld.distance)),
+    valves_before: run.welds.map(weld => run.valves.partition_point(at => at < weld.distance)),
+  }
+}
+
+pub fn Pattern.length(self, from: Size, to: Size) -> F64 { @welds[to] - @welds[from] }
+
+pub fn Pattern.sections(self) -> List<F64> {
+  List.filled_by(@welds.size - 1, at => @length(at, at + 1))
+}
+
+fn Pattern.has_valve(self, from: Size, to: Size) -> Bool {
+  @valves_before[to] > @valves_before[from]
+}
+
+pub fn median(values: [F64]) -> F64 { values.sorted_by(value => value)[(values.size - 1) / 2] }
+
+// The newer odometer's metres for each of the older one's. Slip comes and goes, so the ratio that
+// was last seen apart from the current one is kept as well.
+pub data Scale { current: F64 = 1.0, other: F64 = 1.0 }
+
+pub type Scorer {
+  pub older: read Pattern,
+  pub newer: read Pattern,
+  pub typical_section: F64,
+  jitter: F64,  // how far two readings of a section usually differ at most, apart from slip
+  section_gains: List<F64>,
+  typical_gain: F64,
+}
+
+// `jitter_share` is the jitter as a share of a typical section.
+pub fn Scorer.new(older: Pattern, newer: Pattern, jitter_share: F64) -> Scorer {
+  sections = older.sections()
+  typical_section = median(sections)
+  jitter = jitter_share * typical_section
+
+  // Agreeing on a length means more, the fewer other sections have it.
+  sorted = sections.sorted_by(length => length)
+  section_gains = sections.map(length => {
+    alike = sorted.partition_point(other => other <= length + jitter)
+      - sorted.partition_point(other => other < length - jitter)
+    chance = (F64(alike - 1) + 2.0 * jitter_share) / F64(sorted.size)
+    min(-chance.ln(), max_section_gain)
+  })
+
+  Scorer {
+    older,
+    newer,
+    typical_section,
+    jitter,
+    typical_gain: median(section_gains),
+    section_gains,
+  }
+}
+
+// Scores the pipe between two matches as the same in both runs, and returns the scale after it.
+// On an alignment's first step the scale is only a guess, so it costs nothing to differ from it.
+pub fn Scorer.step(self, from: Match, to: Match, scale: Scale, is_first: Bool) -> (F64, Scale) {
+  older = @older.length(from.older, to.older)
+  newer = @newer.length(from.newer, to.newer)
+  missed = to.older - from.older + to.newer - from.newer - 2
+  base = @valve_score(from, to) - missed_weld_cost * F64(missed)
+  jitter = @jitter * F64(missed + 1).sqrt()
+
+  error = newer - scale.current * older
+  adjusted = Scale { ..scale, current: scale.current + error / (older + 3.0 * @typical_section) }
+  if error.abs() <= jitter {
+    (base + if missed == 0 { @section_gains[from.older] } else { @typical_gain }, adjusted)
+  } else if is_first {
+    (base, Scale { ..scale, other: newer / older })
+  } else if (newer - scale.other * older).abs() <= jitter {
+    (base - change_of_scale_cost, Scale { current: scale.other, other: scale.current })
+  } else if error.abs() <= 2.0 * jitter {
+    (base - near_miss_cost, adjusted)
+  } else {
+    (base - sudden_slip_cost, Scale { ..scale, other: newer / older })
+  }
+}
+
+fn Scorer.valve_score(self, from: Match, to: Match) -> F64 {
+  match (@older.has_valve(from.older, to.older), @newer.has_valve(from.newer, to.newer)) {
+    (true, true) => shared_valve_gain
+    (false, false) => 0.0
+    else => -lone_valve_cost
+  }
+}
+
+// Scores the pipe between two matches as replaced. Most replacements keep the length.
+pub fn Scorer.gap(self, from: Match, to: Match, scale: Scale) -> F64 {
+  older = @older.length(from.older, to.older)
+  error = @newer.length(from.newer, to.newer) - scale.current * older
+  -gap_cost - 2.0 * (1.0 + error.abs() / (@jitter + 0.01 * older)).ln()
+}
+
+// Where nothing else decides, an alignment starts where the two odometers read the same.
+pub fn Scorer.start(self, at: Match) -> F64 {
+  offset = (@newer.welds[at.newer] - @older.welds[at.older]).abs()
+  -overhang_cost(at.older > 0, at.newer > 0) - 0.1 * (1.0 + offset / @typical_section).ln()
+}
+
+pub fn Scorer.end(self, at: Match) -> F64 {
+  -overhang_cost(at.older < @older.welds.size - 1, at.newer < @newer.welds.size - 1)
+}
+
+// One run often goes further than the other, but it's odd for both to go on and not match.
+table overhang_cost(older_goes_on: Bool, newer_goes_on: Bool) -> F64 {
+  false | false => 0.0
+  true  | true  => 10.0
+  _     | _     => 3.0
+}

@@ -1,0 +1,147 @@
+// Finds which welds of two runs are the same, by dynamic programming over the older run's welds.
+// An alignment is a chain of steps over pipe whose lengths agree, with gaps where they don't.
+import ./alignment { Match, Odometry }
+import ./scoring { Pattern, Scale, Scorer }
+import ./tally { Tally }
+
+// A tool's precision isn't known, so the search tries each of these and keeps the best score. For
+// 12 m sections they run from 2 cm to 32 cm.
+const jitter_shares = [1.0 / 600.0, 1.0 / 300.0, 1.0 / 150.0, 1.0 / 75.0, 1.0 / 37.5]
+
+// A step may cover this many sections. More missed welds in a row are crossed by a gap.
+const max_step = 4
+
+// Each step earns this on top of its score, so that pipe with no pattern is still followed.
+const step_bonus = 0.2
+
+// A chain that falls this far behind the leader is dropped.
+const max_lag = 30.0
+
+// With this score, the lengths are some 150 times likelier to be the same pipe than chance.
+const convincing_score = 5.0
+
+// `is_convincing` is false if lengths like these could well have agreed by chance.
+pub data Found { matches: List<Match>, is_convincing: Bool }
+
+pub fn find(older: Tally, newer: Tally, odometry: Odometry) -> Found {
+  var best = Found { matches: [], is_convincing: false }, best_score = -F64.infinity()
+  if older.welds.size < 2 or newer.welds.size < 2 { return best }
+  older_pattern = Pattern(older)
+  newer_pattern = Pattern(newer)
+  for share in jitter_shares {
+    var search = Search {
+      scorer: Scorer(older_pattern, newer_pattern, share),
+      older,
+      newer,
+      odometry,
+    }
+
+    for row in 0..older.welds.size { search.visit(row) }
+    (last_step, score) = search.best_ending else continue
+    if score > best_score {
+      matches = search.matches_up_to(last_step)
+      is_convincing = score - step_bonus * F64(matches.size) >= convincing_score
+      best = Found { matches, is_convincing }
+      best_score = score
+    }
+  }
+
+  best
+}
+
+// The best way that's known to reach a match. `last_step` is an index into `Search.steps`.
+type Chain { score: F64, scale: Scale, last_step: Size? }
+
+// `chain` counts this step in its score and scale, and its `last_step` is the one before.
+type Step { from: Match, to: Match, chain: Chain }
+
+type Search {
+  scorer: Scorer,
+  older: read Tally,
+  newer: read Tally,
+  odometry: Odometry,
+  steps: List<Step> = [],
+  // The steps that end in each of the next rows, by their newer weld. A row is an older weld.
+  arriving: List<Map<Size, Step>> = List.filled(max_step + 1, Map<Size, Step>()),
+  leader: Size? = none,  // the step with the best score so far
+  best_ending: (Size, F64)? = none,
+}
+
+fn Search.visit(edit self, row: Size) {
+  var chains = @entries(row)
+  cutoff = if @leader is some(at) { @steps[at].chain.score - max_lag } else { -F64.infinity() }
+  for column, step in replace(edit @arriving[row % @arriving.size], Map()) {
+    if step.chain.score < cutoff { continue }
+    if chains.get(column) is some(entry) and entry.score > step.chain.score { continue }
+    chains[column] = Chain { ..step.chain, last_step: @keep(step) }
+  }
+
+  for column, chain in chains { @extend(Match { older: row, newer: column }, chain) }
+}
+
+// The best way to reach each of a row's matches without a step: by starting there, or by a gap
+// from the leading chain.
+fn Search.entries(self, row: Size) -> Map<Size, Chain> {
+  var chains = Map<Size, Chain>(), before_gap = @leader
+  for column in reverse 0..@newer.welds.size {
+    here = Match { older: row, newer: column }
+    var chain = Chain { score: @scorer.start(here), scale: Scale {}, last_step: none }
+    while before_gap is some(at) and @steps[at].to.newer >= column {
+      before_gap = @steps[at].chain.last_step
+    }
+
+    if before_gap is some(at) {
+      step = @steps[at]
+      score = step.chain.score + @scorer.gap(step.to, here, step.chain.scale)
+      if score > chain.score { chain = Chain { ..step.chain, score, last_step: at } }
+    }
+
+    chains[column] = chain
+  }
+
+  chains
+}
+
+fn Search.keep(edit self, step: Step) -> Size {
+  at = @steps.size
+  @steps.push(step)
+  if @leader is not some(leader) or step.chain.score > @steps[leader].chain.score { @leader = at }
+  score = step.chain.score + @scorer.end(step.to)
+  if @best_ending is not some((_, best)) or score > best { @best_ending = (at, score) }
+  at
+}
+
+// Tries the next section, and each way in which one of the runs may have missed welds.
+fn Search.extend(edit self, from: Match, chain: Chain) {
+  for sections in 1..=max_step {
+    @offer(from, Match { older: from.older + 1, newer: from.newer + sections }, chain)
+    if sections > 1 {
+      @offer(from, Match { older: from.older + sections, newer: from.newer + 1 }, chain)
+    }
+  }
+}
+
+fn Search.offer(edit self, from: Match, to: Match, chain: Chain) {
+  if to.older >= @older.welds.size or to.newer >= @newer.welds.size { return }
+  older_length = @older.welds[to.older].distance - @older.welds[from.older].distance
+  newer_length = @newer.welds[to.newer].distance - @newer.welds[from.newer].distance
+  if not @odometry.lengths_agree(older_length, newer_length) { return }
+
+  (gain, scale) = @scorer.step(from, to, chain.scale, is_first: chain.last_step is none)
+  score = chain.score + gain + step_bonus
+  edit rivals = @arriving[to.older % @arriving.size]
+  if rivals.get(to.newer) is some(rival) and rival.chain.score >= score { return }
+  rivals[to.newer] = Step { from, to, chain: Chain { ..chain, score, scale } }
+}
+
+fn Search.matches_up_to(self, last_step: Size) -> List<Match> {
+  var matches = List<Match>(), next: Size? = last_step
+  while next is some(at) {
+    step = @steps[at]
+    if matches.last() != step.to { matches.push(step.to) }
+    matches.push(step.from)
+    next = step.chain.last_step
+  }
+
+  matches.reversed()
+}

@@ -1,0 +1,55 @@
+import ./samples { tally_of }
+
+const line: List<F64> = [0.0, 12.1, 23.5, 35.9, 45.7, 57.6, 68.3, 80.9, 92.1, 102.3, 114.6]
+
+fn even_line(welds: Size, first: F64 = 0.0) -> List<F64> {
+  List.filled_by(welds, at => first + 12.0 * F64(at))
+}
+
+fn shown(found: Found) -> Text { found.matches.map(m => "{m.older}={m.newer}").join(" ") }
+
+fn matched(older: [F64], newer: [F64]) -> Text {
+  shown(find(tally_of(older), tally_of(newer), Odometry {}))
+}
+
+fn without(welds: [F64], from: Size, to: Size) -> List<F64> { welds[..from] + welds[to..] }
+
+test "matches every weld despite slip and an offset" {
+  scale = each(0.975, 1.0, 1.01, 1.025)
+  offset = each(-500.0, 0.0, 12.1)
+  found = find(tally_of(line), tally_of(line.map(at => offset + at * scale)), Odometry {})
+  expect shown(found) == "0=0 1=1 2=2 3=3 4=4 5=5 6=6 7=7 8=8 9=9 10=10"
+  expect found.is_convincing
+}
+
+test "steps over welds that either run missed" {
+  expect matched(without(line, 2, 3), without(line, 6, 8)) == "0=0 1=1 2=3 3=4 4=5 7=6 8=7 9=8"
+  expect matched(line, without(line, 3, 8)) == "0=0 1=1 2=2 8=3 9=4 10=5"
+}
+
+test "finds where runs overlap" {
+  expect matched(line[..8], line[3..].map(at => at - 35.9)) == "3=0 4=1 5=2 6=3 7=4"
+  expect matched(line[4..8], line) == "0=4 1=5 2=6 3=7"
+}
+
+test "leaves out a replaced stretch, even if its length changed" {
+  extra = each(0.0, 40.0)
+  newer = line[..4] + [40.0, 53.0, 61.0] + line[6..].map(at => at + extra)
+  expect matched(line, newer) == "0=0 1=1 2=2 3=3 6=7 7=8 8=9 9=10 10=11"
+}
+
+test "sections of one length are followed, but aren't convincing" {
+  found = find(tally_of(even_line(5)), tally_of(even_line(4, first: 12.3)), Odometry {})
+  expect shown(found) == "1=0 2=1 3=2 4=3"
+  expect not found.is_convincing
+}
+
+test "a valve settles sections of one length" {
+  found = find(tally_of(even_line(6), [40.0]), tally_of(even_line(6), [16.0]), Odometry {})
+  expect shown(found) == "2=0 3=1 4=2 5=3"
+}
+
+test "finds nothing without a section in common" {
+  expect matched(line, []) == "" and matched([5.0], line) == ""
+  expect matched(line, [0.0, 3.0, 5.0]) == ""
+}
