@@ -4,10 +4,10 @@ import ./alignment { Match }
 import ./tally { Tally }
 
 const missed_weld_cost = 2.0
-const near_miss_cost = 2.5
+const near_miss_cost = 1.0
 const sudden_slip_cost = 6.0
-const change_of_scale_cost = 1.0
 const gap_cost = 7.0
+const reroute_cost = 9.0  // the most that a gap's change in length adds
 const shared_valve_gain = 6.0
 const lone_valve_cost = 3.0
 
@@ -82,17 +82,18 @@ pub fn Scorer.step(self, from: Match, to: Match, scale: Scale, is_first: Bool) -
   missed = to.older - from.older + to.newer - from.newer - 2
   base = @valve_score(from, to) - missed_weld_cost * F64(missed)
   jitter = @jitter * F64(missed + 1).sqrt()
+  gain = if missed == 0 { @section_gains[from.older] } else { @typical_gain }
 
   error = newer - scale.current * older
   adjusted = Scale { ..scale, current: scale.current + error / (older + 3.0 * @typical_section) }
   if error.abs() <= jitter {
-    (base + if missed == 0 { @section_gains[from.older] } else { @typical_gain }, adjusted)
+    (base + gain, adjusted)
   } else if is_first {
     (base, Scale { ..scale, other: newer / older })
-  } else if (newer - scale.other * older).abs() <= jitter {
-    (base - change_of_scale_cost, Scale { current: scale.other, other: scale.current })
   } else if error.abs() <= 2.0 * jitter {
     (base - near_miss_cost, adjusted)
+  } else if (newer - scale.other * older).abs() <= jitter {
+    (base + gain / 2.0, Scale { current: scale.other, other: scale.current })
   } else {
     (base - sudden_slip_cost, Scale { ..scale, other: newer / older })
   }
@@ -110,7 +111,15 @@ fn Scorer.valve_score(self, from: Match, to: Match) -> F64 {
 pub fn Scorer.gap(self, from: Match, to: Match, scale: Scale) -> F64 {
   older = @older.length(from.older, to.older)
   error = @newer.length(from.newer, to.newer) - scale.current * older
-  -gap_cost - 2.0 * (1.0 + error.abs() / (@jitter + 0.01 * older)).ln()
+  -gap_cost - min(2.0 * (1.0 + error.abs() / (@jitter + 0.01 * older)).ln(), reroute_cost)
+}
+
+// The slip may have changed during a gap, so the second section after it offers another scale for
+// the first to be tried against.
+pub fn Scorer.scale_after_gap(self, at: Match, before: Scale) -> Scale {
+  if at.older + 2 >= @older.welds.size or at.newer + 2 >= @newer.welds.size { return before }
+  other = @newer.length(at.newer + 1, at.newer + 2) / @older.length(at.older + 1, at.older + 2)
+  Scale { ..before, other }
 }
 
 // Where nothing else decides, an alignment starts where the two odometers read the same.

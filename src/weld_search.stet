@@ -1,6 +1,7 @@
 // Finds which welds of two runs are the same, by dynamic programming over the older run's welds.
 // An alignment is a chain of steps over pipe whose lengths agree, with gaps where they don't.
 import ./alignment { Match, Odometry }
+import ./landmarks
 import ./scoring { Pattern, Scale, Scorer }
 import ./tally { Tally }
 
@@ -17,6 +18,11 @@ const step_bonus = 0.2
 // A chain that falls this far behind the leader is dropped.
 const max_lag = 30.0
 
+// A gap may end this many welds to either side of where it's expected to. Short runs can afford to
+// look further, up to `entry_budget` matches in all.
+const min_reach = 12
+const entry_budget = 100_000
+
 // With this score, the lengths are some 150 times likelier to be the same pipe than chance.
 const convincing_score = 5.0
 
@@ -28,12 +34,17 @@ pub fn find(older: Tally, newer: Tally, odometry: Odometry) -> Found {
   if older.welds.size < 2 or newer.welds.size < 2 { return best }
   older_pattern = Pattern(older)
   newer_pattern = Pattern(newer)
+
+  // The odometers' fixed tolerance adds a little to the slip that a probe may show.
+  max_slip = F64(odometry.max_slip) / 100.0 + 0.005
+  hints = landmarks.find(older_pattern, newer_pattern, max_slip)
   for share in jitter_shares {
     var search = Search {
       scorer: Scorer(older_pattern, newer_pattern, share),
       older,
       newer,
       odometry,
+      landmarks: hints,
     }
 
     for row in 0..older.welds.size { search.visit(row) }
@@ -60,6 +71,7 @@ type Search {
   older: read Tally,
   newer: read Tally,
   odometry: Odometry,
+  landmarks: [Match],
   steps: List<Step> = [],
   // The steps that end in each of the next rows, by their newer weld. A row is an older weld.
   arriving: List<Map<Size, Step>> = List.filled(max_step + 1, Map<Size, Step>()),
@@ -79,27 +91,59 @@ fn Search.visit(edit self, row: Size) {
   for column, chain in chains { @extend(Match { older: row, newer: column }, chain) }
 }
 
-// The best way to reach each of a row's matches without a step: by starting there, or by a gap
-// from the leading chain.
+// The best way to reach a row's likely matches without a step: by starting there, or by a gap from
+// the leading chain. They lie in line with that chain, or with the next landmark.
 fn Search.entries(self, row: Size) -> Map<Size, Chain> {
-  var chains = Map<Size, Chain>(), before_gap = @leader
-  for column in reverse 0..@newer.welds.size {
-    here = Match { older: row, newer: column }
-    var chain = Chain { score: @scorer.start(here), scale: Scale {}, last_step: none }
+  var chains = Map<Size, Chain>()
+  if @leader is some(at) {
+    @add_entries(edit chains, row, @in_line_with(@steps[at].to, row))
+  } else {
+    @add_entries(edit chains, row, @in_line_with(Match { older: 0, newer: 0 }, row))
+  }
+
+  next = @landmarks.partition_point(landmark => landmark.older < row)
+  if @landmarks.get(next) is some(landmark) {
+    @add_entries(edit chains, row, @in_line_with(landmark, row))
+  }
+
+  chains
+}
+
+// The newer weld that's as far from a match as the row's weld is.
+fn Search.in_line_with(self, known: Match, row: Size) -> Int {
+  expected = @scorer.newer.welds[known.newer] + @scorer.older.length(known.older, row)
+  @scorer.newer.welds.partition_point(distance => distance < expected)
+}
+
+fn Search.add_entries(self, edit chains: Map<Size, Chain>, row: Size, middle: Int) {
+  reach = max(min_reach, entry_budget / @older.welds.size)
+
+  // A gap has to lead forward, so it leaves the leading chain before this column. To go back
+  // further than its reach would undo too much of the chain to pay.
+  var before_gap = @leader, steps_back = 0
+  for column in reverse max(middle - reach, 0)..min(middle + reach + 1, @newer.welds.size) {
+    if chains.has(column) { continue }
     while before_gap is some(at) and @steps[at].to.newer >= column {
-      before_gap = @steps[at].chain.last_step
+      steps_back += 1
+      before_gap = if steps_back <= 2 * reach { @steps[at].chain.last_step } else { none }
     }
 
+    here = Match { older: row, newer: column }
+    var chain = Chain { score: @scorer.start(here), scale: Scale {}, last_step: none }
     if before_gap is some(at) {
       step = @steps[at]
       score = step.chain.score + @scorer.gap(step.to, here, step.chain.scale)
-      if score > chain.score { chain = Chain { ..step.chain, score, last_step: at } }
+      if score > chain.score {
+        chain = Chain {
+          score,
+          scale: @scorer.scale_after_gap(here, step.chain.scale),
+          last_step: at,
+        }
+      }
     }
 
     chains[column] = chain
   }
-
-  chains
 }
 
 fn Search.keep(edit self, step: Step) -> Size {

@@ -1,4 +1,5 @@
 import ./samples { tally_of }
+import ./surveys { Plan, Repair, simulate_runs }
 
 const line: List<F64> = [0.0, 12.1, 23.5, 35.9, 45.7, 57.6, 68.3, 80.9, 92.1, 102.3, 114.6]
 
@@ -52,4 +53,57 @@ test "a valve settles sections of one length" {
 test "finds nothing without a section in common" {
   expect matched(line, []) == "" and matched([5.0], line) == ""
   expect matched(line, [0.0, 3.0, 5.0]) == ""
+}
+
+// Expects no wrong match, and at least 99 in 100 of the welds that both runs saw.
+fn expect_true_alignment(older: Tally, newer: Tally) {
+  found = find(older, newer, Odometry {})
+  expect found.is_convincing
+  for pair in found.matches {
+    expect older.welds[pair.older].id == newer.welds[pair.newer].id
+  }
+
+  older_ids = Set.of(older.welds.map(weld => weld.id))
+  expect found.matches.size * 100 >= newer.welds.count(weld => older_ids.has(weld.id)) * 99
+}
+
+test "aligns long lines with repairs and reroutes" {
+  repairs: List<Repair> = [
+    Repair { at: 100, removed: 1 },
+    Repair { at: 400, removed: 30 },
+    Repair { at: 900, removed: 5, extra: 3000.0 },
+    Repair { at: 1500, removed: 250, extra: -2500.0 },
+  ]
+  (older, newer) = simulate_runs(Plan { sections: 2500, repairs }, seed: each(0..4))
+  expect_true_alignment(older, newer)
+}
+
+test "aligns with a rough odometer, many missed welds or a faint pattern" {
+  plan = each(
+    Plan { sections: 1000, jitter: 0.04, spread: 0.5 },
+    Plan { sections: 1000, missed: 0.08 },
+    Plan { sections: 1000, spread: 0.05 },
+  )
+  (older, newer) = simulate_runs(plan, seed: each(0..2))
+  expect_true_alignment(older, newer)
+}
+
+test "finds a short run in the middle of a long one" {
+  (long, whole) = simulate_runs(Plan { sections: 4000 }, seed: 1)
+  short = Tally { ..whole, welds: copy whole.welds[2500..2600] }
+  if each(true, false) {
+    expect_true_alignment(long, short)
+  } else {
+    expect_true_alignment(short, long)
+  }
+}
+
+test "different pipelines aren't convincing" {
+  plan = Plan { sections: each(30, 300, 1500) }
+  seed = each(0..3)
+  expect not find(
+    simulate_runs(plan, seed).0,
+    simulate_runs(plan, seed + 100).1,
+    Odometry {},
+  ).is_convincing
 }
