@@ -114,6 +114,12 @@ pub fn Scorer.gap(self, from: Match, to: Match, scale: Scale) -> F64 {
   -gap_cost - min(2.0 * (1.0 + error.abs() / (@jitter + 0.01 * older)).ln(), reroute_cost)
 }
 
+// Whether a gap is so close to its old length that the welds after it can't be a section out.
+pub fn Scorer.keeps_length(self, from: Match, to: Match, scale: Scale) -> Bool {
+  older = @older.length(from.older, to.older)
+  (@newer.length(from.newer, to.newer) - scale.current * older).abs() < @typical_section / 10.0
+}
+
 // The slip may have changed during a gap, so the second section after it offers another scale for
 // the first to be tried against.
 pub fn Scorer.scale_after_gap(self, at: Match, before: Scale) -> Scale {

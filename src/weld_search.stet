@@ -26,6 +26,11 @@ const entry_budget = 100_000
 // With this score, the lengths are some 150 times likelier to be the same pipe than chance.
 const convincing_score = 5.0
 
+// Steps have a pattern if one of them gains this much, as an odd length or a valve does, or if
+// they do well on average.
+const distinctive_gain = 3.0
+const distinctive_mean_gain = 0.5
+
 // `is_convincing` is false if lengths like these could well have agreed by chance.
 pub data Found { matches: List<Match>, is_convincing: Bool }
 
@@ -50,9 +55,12 @@ pub fn find(older: Tally, newer: Tally, odometry: Odometry) -> Found {
     for row in 0..older.welds.size { search.visit(row) }
     (last_step, score) = search.best_ending else continue
     if score > best_score {
-      matches = search.matches_up_to(last_step)
-      is_convincing = score - step_bonus * F64(matches.size) >= convincing_score
-      best = Found { matches, is_convincing }
+      steps = search.steps_up_to(last_step)
+      best = Found {
+        matches: matches_of(search.without_adrift(steps)),
+        is_convincing: score - step_bonus * F64(steps.size) >= convincing_score,
+      }
+
       best_score = score
     }
   }
@@ -64,7 +72,7 @@ pub fn find(older: Tally, newer: Tally, odometry: Odometry) -> Found {
 type Chain { score: F64, scale: Scale, last_step: Size? }
 
 // `chain` counts this step in its score and scale, and its `last_step` is the one before.
-type Step { from: Match, to: Match, chain: Chain }
+type Step { from: Match, to: Match, gain: F64, chain: Chain }
 
 type Search {
   scorer: Scorer,
@@ -175,17 +183,44 @@ fn Search.offer(edit self, from: Match, to: Match, chain: Chain) {
   score = chain.score + gain + step_bonus
   edit rivals = @arriving[to.older % @arriving.size]
   if rivals.get(to.newer) is some(rival) and rival.chain.score >= score { return }
-  rivals[to.newer] = Step { from, to, chain: Chain { ..chain, score, scale } }
+  rivals[to.newer] = Step { from, to, gain, chain: Chain { ..chain, score, scale } }
 }
 
-fn Search.matches_up_to(self, last_step: Size) -> List<Match> {
-  var matches = List<Match>(), next: Size? = last_step
+fn Search.steps_up_to(self, last_step: Size) -> List<Step> {
+  var steps = List<Step>(), next: Size? = last_step
   while next is some(at) {
-    step = @steps[at]
-    if matches.last() != step.to { matches.push(step.to) }
-    matches.push(step.from)
-    next = step.chain.last_step
+    steps.push(@steps[at])
+    next = @steps[at].chain.last_step
   }
 
-  matches.reversed()
+  steps.reversed()
+}
+
+// Between two gaps that changed the line's length, pipe with no pattern would fit as well a section
+// further on, or might itself be new. So its welds are left unmatched.
+fn Search.without_adrift(self, steps: [Step]) -> List<Step> {
+  var kept = List<Step>(), first = 0
+  for at in 1..steps.size {
+    before = steps[at - 1]
+    if @scorer.keeps_length(before.to, steps[at].from, before.chain.scale) { continue }
+    if first == 0 or has_pattern(steps[first..at]) { kept.extend(steps[first..at]) }
+    first = at
+  }
+
+  kept + steps[first..]
+}
+
+fn has_pattern(steps: [Step]) -> Bool {
+  steps.any(step => step.gain >= distinctive_gain)
+    or steps.sum(step => step.gain) >= distinctive_mean_gain * F64(steps.size)
+}
+
+fn matches_of(steps: [Step]) -> List<Match> {
+  var matches = List<Match>()
+  for step in steps {
+    if matches.last() != step.from { matches.push(step.from) }
+    matches.push(step.to)
+  }
+
+  matches
 }

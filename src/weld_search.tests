@@ -107,3 +107,14 @@ test "different pipelines aren't convincing" {
     Odometry {},
   ).is_convincing
 }
+
+test "new pipe of the same even lengths isn't matched out of step" {
+  // The 150 sections from 600 m are replaced by 7 m, 149 whole sections and 5 m.
+  older = even_line(251)
+  newer = older[..51] + even_line(150, first: 607.0) + older[200..]
+  found = find(tally_of(older, [5.0, 2995.0]), tally_of(newer, [5.0, 2995.0]), Odometry {})
+  for pair in found.matches { expect older[pair.older] == newer[pair.newer] }
+
+  // With no pattern to go by, the gap may take in a few original sections too.
+  expect found.matches.count(pair => pair.older <= 40 or pair.older >= 210) == 82
+}
