@@ -1,0 +1,118 @@
+// Pairs the defects of two aligned runs, and sorts the rest into new and unmatched ones.
+import ./alignment { Alignment, Run, Tolerance }
+import ./assignment { Choice }
+import ./clock
+import ./tally { Defect, Percent }
+
+pub type Minutes = Int where 1 <= it <= 360, "has to be from 1 to 360"
+
+// How far apart two sightings of one defect may be, along the pipe and around it.
+pub data Reach { axial: Tolerance = 0.3, clock: Minutes = 60 }
+
+// `older` and `newer` are indexes into each run's defects, and so is a Single's `defect`.
+pub data Pair { older: Size, newer: Size, depth_change: Percent }
+pub data Single { run: Run, defect: Size, reason: Reason }
+
+pub type Reason =
+  | no_counterpart     // the other run saw nothing within reach
+  | counterpart_taken  // all that it saw within reach was paired with other defects
+  | replaced_pipe
+  | outside_alignment
+
+pub data Results { paired: List<Pair>, new: List<Single>, unmatched: List<Single> }
+
+// Both lists have to be in order of distance.
+pub fn compare(older: [Defect], newer: [Defect], alignment: Alignment, reach: Reach) -> Results {
+  choices = older.map(defect => choices_for(defect, newer, alignment, reach))
+  partners = assignment.cheapest(choices, newer.size, cost_of_no_partner)
+  var results = Results { paired: [], new: [], unmatched: [] }
+
+  var is_paired = List.filled(newer.size, false)
+  for at, defect in older {
+    if partners[at] is some(partner) {
+      if is_paired[partner] or not may_pair(defect, newer[partner], alignment, reach) {
+        panic("the assignment gives each defect one of its own choices, and no choice twice")
+      }
+
+      is_paired[partner] = true
+      depth_change = newer[partner].depth - defect.depth
+      results.paired.push(Pair { older: at, newer: partner, depth_change })
+    } else {
+      reason = why_single(alignment, :older, defect, had_choice: not choices[at].is_empty())
+      results.unmatched.push(Single { run: :older, defect: at, reason })
+    }
+  }
+
+  was_choice = offered_columns(choices, newer.size)
+  for at, defect in newer {
+    if is_paired[at] { continue }
+    reason = why_single(alignment, :newer, defect, had_choice: was_choice[at])
+    single = Single { run: :newer, defect: at, reason }
+
+    // Outside the alignment, nobody knows whether the defect was there before.
+    if reason is :outside_alignment {
+      results.unmatched.push(single)
+    } else {
+      results.new.push(single)
+    }
+  }
+
+  results
+}
+
+fn may_pair(older: Defect, newer: Defect, alignment: Alignment, reach: Reach) -> Bool {
+  :original(expected) = alignment.locate(:older, older.distance) else return false
+  (newer.distance - expected).abs() <= reach.axial
+    and clock.gap(older.clock, newer.clock) <= reach.clock
+    and alignment.locate(:newer, newer.distance) is :original(_)
+}
+
+// What a pair costs at the limit of its reach in one direction.
+const cost_at_limit = 1_000_000
+
+// Any pair within reach is better than leaving both defects single.
+const cost_of_no_partner: u32 = 2_000_001
+
+// The cost is the square of the separation, so that a cluster that has shifted as a whole is paired
+// in order, and not each with its nearest neighbour.
+fn choices_for(
+  defect: Defect,
+  newer: [Defect],
+  alignment: Alignment,
+  reach: Reach,
+) -> List<Choice> {
+  var choices = List<Choice>()
+  :original(expected) = alignment.locate(:older, defect.distance) else return choices
+  first = newer.partition_point(other => other.distance < expected - reach.axial)
+  end = newer.partition_point(other => other.distance <= expected + reach.axial)
+  for column in first..end {
+    other = newer[column]
+    if not may_pair(defect, other, alignment, reach) { continue }
+    along = separation_cost((other.distance - expected).units, reach.axial.units)
+    around = separation_cost(clock.gap(defect.clock, other.clock), reach.clock)
+    choices.push(Choice { column, cost: u32(along + around) })
+  }
+
+  choices
+}
+
+fn separation_cost(separation: Int, limit: Int) -> i128 {
+  i128(separation) * separation * cost_at_limit / (i128(limit) * limit)
+}
+
+fn offered_columns(choices: [List<Choice>], columns: Size) -> List<Bool> {
+  var is_offered = List.filled(columns, false)
+  for row in choices {
+    for choice in row { is_offered[choice.column] = true }
+  }
+
+  is_offered
+}
+
+fn why_single(alignment: Alignment, run: Run, defect: Defect, had_choice: Bool) -> Reason {
+  match alignment.locate(run, defect.distance) {
+    :outside => :outside_alignment
+    :replaced => :replaced_pipe
+    :original(_) => if had_choice { :counterpart_taken } else { :no_counterpart }
+  }
+}
