@@ -2,7 +2,7 @@
 // knows the true answer. Ids in new pipe start with N.
 import random
 import ./samples { distance_of }
-import ./tally { Tally, Weld }
+import ./tally { Defect, Depth, Tally, Weld }
 
 // `removed` sections from number `at` give way to new pipe that's longer by `extra` metres.
 pub data Repair { at: Size, removed: Size, extra: F64 = 0.0 }
@@ -13,9 +13,14 @@ pub data Plan {
   jitter: F64 = 0.01,  // the standard deviation of a weld's reading
   missed: F64 = 0.01,  // the share of welds that each run misses
   repairs: List<Repair> = [],
+  pits: Size = 0,
 }
 
 type Feature { id: Text, at: F64 }
+type Pit { id: Text, at: F64, clock: Int, depth: Int }
+
+// Every pit that lasts from one run to the next deepens by this many percent.
+pub const growth = 7
 
 pub fn simulate_runs(plan: Plan, seed: Int) -> (Tally, Tally) {
   var rng = random.new(seed), before = List<Feature>(), at = 0.0
@@ -25,7 +30,26 @@ pub fn simulate_runs(plan: Plan, seed: Int) -> (Tally, Tally) {
   }
 
   after = repaired(before, plan, edit rng)
-  (inspect(before, plan, edit rng), inspect(after, plan, edit rng))
+  pits = List.filled_by(plan.pits, number => {
+    Pit { id: "P{number}", at: at * rng.float(), clock: rng.below(720), depth: rng.below(60) }
+  })
+
+  later_pits = pits.map(pit => aged(pit, before, plan))
+  (inspect(before, pits, plan, edit rng), inspect(after, later_pits, plan, edit rng))
+}
+
+// As a trap, new pipe corrodes in just the places where the old pipe had.
+fn aged(pit: Pit, welds: [Feature], plan: Plan) -> Pit {
+  var later = Pit { ..pit, depth: pit.depth + growth }
+  for repair in plan.repairs {
+    if pit.at > welds[repair.at + repair.removed].at {
+      later.at += repair.extra
+    } else if pit.at > welds[repair.at].at {
+      later.id = "N{pit.id}"
+    }
+  }
+
+  later
 }
 
 fn section_length(plan: Plan, edit rng: random.Rng) -> F64 {
@@ -52,16 +76,37 @@ fn repaired(welds: [Feature], plan: Plan, edit rng: random.Rng) -> List<Feature>
 }
 
 // The odometer starts anywhere, and its slip wanders by up to 1% either way.
-fn inspect(welds: [Feature], plan: Plan, edit rng: random.Rng) -> Tally {
-  origin = 1000.0 * rng.float()
-  slip = 0.01 * rng.float() - 0.005
-  wave = 300.0 + 1000.0 * rng.float()
-  var run = Tally { welds: [], valves: [], defects: [] }
-  for weld in welds {
-    reading = origin + weld.at * (1.0 + slip) + 0.005 * wave * (weld.at / wave).sin()
-    distance = distance_of(reading + plan.jitter * rng.normal())
-    if not rng.chance(plan.missed) { run.welds.push(Weld { id: weld.id, distance }) }
+fn inspect(welds: [Feature], pits: [Pit], plan: Plan, edit rng: random.Rng) -> Tally {
+  odometer = Odometer {
+    origin: 1000.0 * rng.float(),
+    slip: 0.01 * rng.float() - 0.005,
+    wave: 300.0 + 1000.0 * rng.float(),
   }
 
+  var run = Tally { welds: [], valves: [], defects: [] }
+  for weld in welds {
+    distance = distance_of(odometer.reading(weld.at) + plan.jitter * rng.normal())
+
+    // New welds are never missed: without its welds, a repair looks just like the original pipe.
+    is_missed = rng.chance(plan.missed) and not weld.id.starts_with("N")
+    if not is_missed { run.welds.push(Weld { id: weld.id, distance }) }
+  }
+
+  for pit in pits {
+    run.defects.push(Defect {
+      id: pit.id,
+      distance: distance_of(odometer.reading(pit.at) + 2.0 * plan.jitter * rng.normal()),
+      clock: (pit.clock + rng.between(-15, 15)).floor_mod(720),
+      depth: Depth(pit.depth),
+    })
+  }
+
+  run.defects.sort_by(defect => defect.distance)
   run
+}
+
+type Odometer { origin: F64, slip: F64, wave: F64 }
+
+fn Odometer.reading(self, at: F64) -> F64 {
+  @origin + at * (1.0 + @slip) + 0.005 * @wave * (at / @wave).sin()
 }

@@ -1,0 +1,29 @@
+// Aligns two tallies and compares their defects.
+import ./alignment { Alignment, Odometry }
+import ./comparison { Reach, Results }
+import ./tally { Tally }
+import ./weld_search
+
+pub data Settings { odometry: Odometry = Odometry {}, reach: Reach = Reach {} }
+
+pub data Analysis {
+  older: Tally,
+  newer: Tally,
+  alignment: Alignment,
+  is_convincing: Bool,  // false if the section lengths could have agreed by chance
+  results: Results,
+}
+
+pub data NoAlignment {}
+
+pub fn analyze(take older: Tally, take newer: Tally, settings: Settings) -> Analysis {
+  found = weld_search.find(older, newer, settings.odometry)
+
+  // Any two lines have a few sections in common, so a weak alignment has to cover half of a run.
+  covers_half = found.matches.size * 2 > min(older.welds.size, newer.welds.size)
+  if not found.is_convincing and not covers_half { fail NoAlignment {} }
+
+  aligned = Alignment(older.welds, newer.welds, found.matches, settings.odometry)
+  results = comparison.compare(older.defects, newer.defects, aligned, settings.reach)
+  Analysis { older, newer, alignment: aligned, is_convincing: found.is_convincing, results }
+}

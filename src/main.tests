@@ -1,0 +1,80 @@
+// These tests run the real main on a simulated machine.
+import server/scenarios { CommandResult, run_command, write_file }
+
+const older_example: [u8] = embed "../examples/2019.csv"
+const newer_example: [u8] = embed "../examples/2026.csv"
+const example_report: [u8] = embed "../examples/report.txt"
+
+fn with_examples(scene: fn()) {
+  scenarios.run(main, autostart: false, () => {
+    write_file("old", older_example)
+    write_file("new", newer_example)
+    scene()
+  })
+}
+
+fn refused(exit_code: u8, message: Str) -> CommandResult {
+  CommandResult { exit_code, stderr: "pipealign: {message}\n" }
+}
+
+test "reports on the example" with scenarios {
+  with_examples(() => {
+    expect run_command("old new") == CommandResult { stdout: example_report.utf8_lossy() }
+  })
+}
+
+test "each tolerance takes effect" with scenarios {
+  with_examples(() => {
+    expect run_command("old new --clock-tolerance 19").stdout.contains("Paired defects: 1\n")
+    expect run_command("old new --axial-tolerance 0.019").stdout.contains("Paired defects: 1\n")
+    expect run_command("old new --max-slip 0").exit_code == 1
+    expect run_command("old new --max-slip 0 --length-tolerance 0.3").stdout
+      == example_report.utf8_lossy()
+  })
+}
+
+test "an option out of range is refused" with scenarios {
+  option = each("--max-slip 101", "--axial-tolerance 0", "--clock-tolerance 361")
+  with_examples(() => {
+    result = run_command("old new {option}")
+    expect result.exit_code == 2 and result.stderr.contains("has to be from")
+  })
+}
+
+test "a bad tally is named, with its line" with scenarios {
+  with_examples(() => {
+    expect run_command("old gone") == refused(2, `"gone": no such file or folder`)
+    write_file("bent", concat([newer_example, "X,40,bend,,\n"]))
+    expect run_command("old bent")
+      == refused(2, `bent: line 17: unknown type "bend" (--ignore passes over a type)`)
+    expect run_command("old bent --ignore bend").stdout == example_report.utf8_lossy()
+  })
+}
+
+test "runs that can't be aligned give no results" with scenarios {
+  with_examples(() => {
+    write_file("one", "distance,type\n0,weld\n")
+    expect run_command("one new") == refused(1, "one: aligning takes at least two welds")
+    write_file("other", "distance,type\n0,weld\n5,weld\n11,weld\n18,weld\n")
+    result = run_command("old other")
+    expect result.exit_code == 1 and result.stdout == ""
+    expect result.stderr.starts_with("pipealign: the weld patterns don't match.")
+  })
+}
+
+test "sections of one length bring a warning" with scenarios {
+  with_examples(() => {
+    write_file("even", "distance,type\n0,weld\n12,weld\n24,weld\n36,weld\n")
+    result = run_command("even even")
+    expect result.exit_code == 0 and result.stdout.starts_with("Matched welds: 4 ")
+    expect result.stderr
+      == "pipealign: warning: the sections are too few or too alike to confirm the alignment\n"
+  })
+}
+
+test "an id may be in Latin-1, and can't control the terminal" with scenarios {
+  with_examples(() => {
+    write_file("latin", concat([newer_example, [0xC4, 0x1B], ",90,pit,1:00,5\n"]))
+    expect run_command("old latin").stdout.contains("Ä\u{fffd}")
+  })
+}
