@@ -3,7 +3,7 @@ Defects that have grown: 1
 
 Paired defects: 2
 old_id  old_distance  old_clock  old_depth  new_id  new_distance  new_clock  new_depth  depth_change
-A1             4.200      11:50      18.00  B1             6.260      12:10      31.00        +13.00
+A1             4.200      11:50      18.00  B1             6.260      12:10      31.00         13.00
 A2            30.050       6:00      25.00  B2            32.330       6:10      25.00          0.00
 
 New defects: 2

@@ -5,13 +5,14 @@ import system
 import ./alignment { Odometry, Slip, Tolerance }
 import ./analysis { Analysis, Settings }
 import ./comparison { Minutes, Reach }
-import ./report
+import ./report { Listing }
 import ./tally { Tally }
 
 // Aligns two inspection tallies of one pipeline by their welds, and pairs their corrosion pits.
 data Options {
   older: cli.File,                    // the earlier run's tally
   newer: cli.File,                    // the later run's tally
+  csv: Listing?,                      // print just this list, as CSV
   axial_tolerance: Tolerance = 0.3,   // how far a pit may seem to move along the pipe
   clock_tolerance: Minutes = 60,      // how far a pit may seem to move around the pipe
   length_tolerance: Tolerance = 0.1,  // how far a section's length may differ, apart from slip
@@ -22,6 +23,7 @@ data Options {
 Options is cli.Cli {
   older as "OLD",
   newer as "NEW",
+  csv as "--csv LIST",
   axial_tolerance as "--axial-tolerance METRES",
   clock_tolerance as "--clock-tolerance MINUTES",
   length_tolerance as "--length-tolerance METRES",
@@ -78,7 +80,13 @@ fn run(options: Options) {
     )
   }
 
-  io.with_stdout(add => add(report.text(outcome))) catch e {
+  text = if options.csv is some(listing) {
+    report.csv_text(outcome, listing)
+  } else {
+    report.text(outcome)
+  }
+
+  io.with_stdout(add => add(text)) catch e {
     fail Failure { exit_code: output_lost, message: "the output is incomplete: {e}" }
   }
 }

@@ -78,3 +78,38 @@ test "an id may be in Latin-1, and can't control the terminal" with scenarios {
     expect run_command("old latin").stdout.contains("Ä\u{fffd}")
   })
 }
+
+test "prints each list as CSV" with scenarios {
+  with_examples(() => {
+    expect run_command("old new --csv paired").stdout.lines() == [
+      "old_id,old_distance,old_clock,old_depth,new_id,new_distance,new_clock,new_depth,depth_change",
+      "A1,4.200,11:50,18.00,B1,6.260,12:10,31.00,13.00",
+      "A2,30.050,6:00,25.00,B2,32.330,6:10,25.00,0.00",
+    ]
+    expect run_command("old new --csv new").stdout.lines() == [
+      "run,id,distance,clock,depth,reason",
+      "new,B3,53.510,5:30,8.00,replaced_pipe",
+      "new,B4,88.000,7:45,14.00,no_counterpart",
+    ]
+    expect run_command("old new --csv unmatched").stdout.lines() == [
+      "run,id,distance,clock,depth,reason",
+      "old,A3,51.000,5:30,62.00,replaced_pipe",
+      "old,A4,75.400,3:15,10.00,no_counterpart",
+    ]
+    expect run_command("old new --csv replaced").stdout
+      == "old_start,old_end,new_start,new_end\n45.700,57.600,48.160,60.180\n"
+    expect run_command("old new --csv welds").stdout.lines()[..4] == [
+      "old_id,old_distance,new_id,new_distance",
+      "W10,0.000,G1,2.000",
+      "W20,12.100,G2,14.220",
+      "W40,35.900,G3,38.260",
+    ]
+  })
+}
+
+test "an id can't become a formula" with scenarios {
+  with_examples(() => {
+    write_file("sly", concat([newer_example, "=1+1,90,pit,1:00,5\n"]))
+    expect run_command("old sly --csv new").stdout.contains("'=1+1")
+  })
+}

@@ -1,11 +1,24 @@
-// Lays out an analysis as tables.
+// Lays out an analysis as tables, to read or as CSV.
+import csv
 import unicode
 import ./analysis { Analysis }
 import ./clock
 import ./comparison { Single }
 import ./tally { Defect }
 
+pub type Listing = paired | new | unmatched | replaced | welds
+
 type Table { header: List<Text>, rows: List<List<Text>> }
+
+fn table_of(analysis: Analysis, listing: Listing) -> Table {
+  match listing {
+    :paired => paired(analysis)
+    :new => singles(analysis, analysis.results.new)
+    :unmatched => singles(analysis, analysis.results.unmatched)
+    :replaced => replaced(analysis)
+    :welds => welds(analysis)
+  }
+}
 
 // The pits that grew most come first.
 fn paired(analysis: Analysis) -> Table {
@@ -15,7 +28,7 @@ fn paired(analysis: Analysis) -> Table {
     rows: pairs.map(pair => {
       defect_cells(analysis.older.defects[pair.older])
         + defect_cells(analysis.newer.defects[pair.newer])
-        + [if pair.depth_change > 0 { "+{pair.depth_change}" } else { "{pair.depth_change}" }]
+        + ["{pair.depth_change}"]
     }),
   }
 }
@@ -45,6 +58,17 @@ fn replaced(analysis: Analysis) -> Table {
   }
 }
 
+fn welds(analysis: Analysis) -> Table {
+  Table {
+    header: ["old_id", "old_distance", "new_id", "new_distance"],
+    rows: analysis.alignment.matches.map(pair => {
+      older = analysis.older.welds[pair.older]
+      newer = analysis.newer.welds[pair.newer]
+      [older.id, "{older.distance}", newer.id, "{newer.distance}"]
+    }),
+  }
+}
+
 fn defect_header(prefix: Str) -> List<Text> {
   ["id", "distance", "clock", "depth"].map(name => "{prefix}{name}")
 }
@@ -54,16 +78,15 @@ fn defect_cells(defect: Defect) -> List<Text> {
 }
 
 pub fn text(analysis: Analysis) -> Text {
-  results = analysis.results
-  grown = results.paired.count(pair => pair.depth_change > 0)
+  grown = analysis.results.paired.count(pair => pair.depth_change > 0)
   summary = "Matched welds: {analysis.alignment.matches.size} "
     + "(the old run has {analysis.older.welds.size}, the new run {analysis.newer.welds.size})\n"
     + "Defects that have grown: {grown}\n"
   summary
-    + section("Paired defects", paired(analysis))
-    + section("New defects", singles(analysis, results.new))
-    + section("Unmatched defects", singles(analysis, results.unmatched))
-    + section("Replaced stretches", replaced(analysis))
+    + section("Paired defects", table_of(analysis, :paired))
+    + section("New defects", table_of(analysis, :new))
+    + section("Unmatched defects", table_of(analysis, :unmatched))
+    + section("Replaced stretches", table_of(analysis, :replaced))
 }
 
 fn section(title: Str, take table: Table) -> Text {
@@ -75,3 +98,12 @@ fn section(title: Str, take table: Table) -> Text {
 }
 
 fn is_words(column: Str) -> Bool { column.ends_with("id") or column is "run" | "reason" }
+
+// The ids come from a vendor's file, so none may run as a formula in a spreadsheet.
+pub fn csv_text(analysis: Analysis, listing: Listing) -> Text {
+  table = table_of(analysis, listing)
+  var writer = csv.Writer.for_people(',', line_ending: :lf)
+  writer.write_row(table.header)
+  for row in table.rows { writer.write_row(row) }
+  writer.take_text()
+}
