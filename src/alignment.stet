@@ -10,6 +10,22 @@ pub data Span { start: Distance, end: Distance } where start < end
 
 pub fn Span.length(self) -> Metres { @end - @start }
 
+// Written as 48.2..60.1.
+pub Span is Shown, FromText {
+  misfit = "must be two rising distances, as in 48.2..60.1"
+
+  fn text(self) -> Text { "{@start}..{@end}" }
+
+  fn read(text: Str) -> Span? {
+    (first, some(second)) = text.cut_text("..") else return none
+    start = try tally.parse_distance(first)
+    end = try tally.parse_distance(second)
+    if start < end { Span { start, end } } else { none }
+  }
+}
+
+fn Span.overlaps(self, other: Span) -> Bool { @start < other.end and other.start < @end }
+
 // The pipe between two successive matched welds, as each run measured it.
 pub data Stretch { older: Span, newer: Span, is_replaced: Bool }
 
@@ -32,20 +48,24 @@ pub fn Odometry.lengths_agree(self, older: Metres, newer: Metres) -> Bool {
 
 pub type Alignment { pub readonly matches: List<Match>, pub readonly stretches: List<Stretch> }
 
+// `repairs` are known from records, as readings of the newer run's odometer.
 pub fn Alignment.new(
   older: [Weld],
   newer: [Weld],
   take matches: List<Match>,
   odometry: Odometry,
+  repairs: [Span] = [],
 ) -> Alignment {
   var stretches = List<Stretch>()
   for at in 1..matches.size {
     from = matches[at - 1]
     to = matches[at]
+    newer_span = Span { start: newer[from.newer].distance, end: newer[to.newer].distance }
     stretches.push(Stretch {
       older: Span { start: older[from.older].distance, end: older[to.older].distance },
-      newer: Span { start: newer[from.newer].distance, end: newer[to.newer].distance },
-      is_replaced: looks_replaced(older, newer, from, to, odometry),
+      newer: newer_span,
+      is_replaced: looks_replaced(older, newer, from, to, odometry)
+        or repairs.any(repair => repair.overlaps(newer_span)),
     })
   }
 

@@ -1,10 +1,14 @@
 // Aligns two tallies and compares their defects.
-import ./alignment { Alignment, Odometry }
+import ./alignment { Alignment, Odometry, Span }
 import ./comparison { Reach, Results }
 import ./tally { Tally }
 import ./weld_search
 
-pub data Settings { odometry: Odometry = Odometry {}, reach: Reach = Reach {} }
+pub data Settings {
+  odometry: Odometry = Odometry {},
+  reach: Reach = Reach {},
+  repairs: List<Span> = [],
+}
 
 pub data Analysis {
   older: Tally,
@@ -23,7 +27,7 @@ pub fn analyze(take older: Tally, take newer: Tally, settings: Settings) -> Anal
   covers_half = found.matches.size * 2 > min(older.welds.size, newer.welds.size)
   if not found.is_convincing and not covers_half { fail NoAlignment {} }
 
-  aligned = Alignment(older.welds, newer.welds, found.matches, settings.odometry)
+  aligned = Alignment(older.welds, newer.welds, found.matches, settings.odometry, settings.repairs)
   results = comparison.compare(older.defects, newer.defects, aligned, settings.reach)
   Analysis { older, newer, alignment: aligned, is_convincing: found.is_convincing, results }
 }

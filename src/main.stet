@@ -2,7 +2,7 @@
 import cli
 import io
 import system
-import ./alignment { Odometry, Slip, Tolerance }
+import ./alignment { Odometry, Slip, Span, Tolerance }
 import ./analysis { Analysis, Settings }
 import ./comparison { Minutes, Reach }
 import ./report { Listing }
@@ -13,6 +13,7 @@ data Options {
   older: cli.File,                    // the earlier run's tally
   newer: cli.File,                    // the later run's tally
   csv: Listing?,                      // print just this list, as CSV
+  replaced: List<Span>,               // pipe that's known to be new, by the later run's distances
   axial_tolerance: Tolerance = 0.3,   // how far a pit may seem to move along the pipe
   clock_tolerance: Minutes = 60,      // how far a pit may seem to move around the pipe
   length_tolerance: Tolerance = 0.1,  // how far a section's length may differ, apart from slip
@@ -24,6 +25,7 @@ Options is cli.Cli {
   older as "OLD",
   newer as "NEW",
   csv as "--csv LIST",
+  replaced as "--replaced FROM..TO",
   axial_tolerance as "--axial-tolerance METRES",
   clock_tolerance as "--clock-tolerance MINUTES",
   length_tolerance as "--length-tolerance METRES",
@@ -35,6 +37,7 @@ fn Options.settings(self) -> Settings {
   Settings {
     odometry: Odometry { tolerance: @length_tolerance, max_slip: @max_slip },
     reach: Reach { axial: @axial_tolerance, clock: @clock_tolerance },
+    repairs: @replaced,
   }
 }
 

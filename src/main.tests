@@ -113,3 +113,20 @@ test "an id can't become a formula" with scenarios {
     expect run_command("old sly --csv new").stdout.contains("'=1+1")
   })
 }
+
+test "a repair from the records stops the pairing in its sections alone" with scenarios {
+  with_examples(() => {
+    command = "old new --replaced {each("2..14.22", "10..11", "-5..2.001")} --csv"
+    expect run_command("{command} replaced").stdout.lines()[1..]
+      == ["0.000,12.100,2.000,14.220", "45.700,57.600,48.160,60.180"]
+    expect run_command("{command} paired").stdout.lines()[1..]
+      == ["A2,30.050,6:00,25.00,B2,32.330,6:10,25.00,0.00"]
+  })
+}
+
+test "a repair has to be a rising range" with scenarios {
+  with_examples(() => {
+    result = run_command("old new --replaced {each("5", "5..5", "6..5", "a..b", "5..")}")
+    expect result.exit_code == 2 and result.stderr.contains("two rising distances")
+  })
+}
