@@ -1,0 +1,82 @@
+#!/usr/bin/env python3
+"""Runs the built program, $PROGRAM, on a 1,200 km line, and checks it against the true answer.
+
+An argument gives another number of sections.
+"""
+import csv
+import math
+import os
+import random
+import subprocess
+import sys
+
+SECTIONS = int(sys.argv[1]) if len(sys.argv) > 1 else 100_000
+rng = random.Random(1)
+old_run, new_run = [], []  # (id, true distance, type, clock in minutes, depth)
+
+
+def section_length():
+    return rng.uniform(3, 11) if rng.random() < 0.02 else rng.gauss(12, 0.25)
+
+
+def add_pits(name, old_start, new_start, length, is_replaced):
+    # One section in 500 is badly corroded. New pipe corrodes where the old pipe had, as a trap.
+    for k in range(300 if rng.random() < 0.002 else rng.randrange(4)):
+        offset, clock, depth = rng.uniform(0, length), rng.randrange(720), rng.randrange(60)
+        old_run.append((f"P{name}.{k}", old_start + offset, "corrosion", clock, depth))
+        new_id = f"{'N' if is_replaced else 'P'}{name}.{k}"
+        new_run.append((new_id, new_start + offset, "corrosion", clock, depth + 5))
+
+
+def build_line():
+    old_at, new_at = 0.0, 0.0
+    for number in range(SECTIONS):
+        old_run.append((f"W{number}", old_at, "weld", 0, 0))
+        new_run.append((f"W{number}", new_at, "weld", 0, 0))
+        length, extra = section_length(), 0
+        is_replaced = number % 5000 == 2500
+        if is_replaced:
+            length, extra = 12, rng.choice([0, 2000])
+            for offset in range(4, length + extra, 5):
+                new_run.append((f"N{number}-{offset}", new_at + offset, "weld", 0, 0))
+        add_pits(number, old_at, new_at, length, is_replaced)
+        old_at += length
+        new_at += length + extra
+
+
+def write_tally(path, features, slip, wave):
+    with open(path, "w") as file:
+        file.write("id,distance,type,clock,depth\n")
+        for name, at, kind, clock, depth in features:
+            if name.startswith("W") and rng.random() < 0.005:
+                continue
+            reading = at * (1 + slip) + 0.004 * wave * math.sin(at / wave) + rng.gauss(0, 0.01)
+            hours, minutes = divmod((clock + rng.randint(-10, 10)) % 720, 60)
+            file.write(f"{name},{reading:.3f},{kind},{hours}:{minutes:02},{depth}\n")
+
+
+def listing(name):
+    command = [os.environ["PROGRAM"], "old.csv", "new.csv", "--csv", name]
+    done = subprocess.run(command, capture_output=True, text=True, check=True)
+    assert done.stderr == "", done.stderr
+    return list(csv.DictReader(done.stdout.splitlines()))
+
+
+build_line()
+write_tally("old.csv", old_run, -0.003, 900)
+write_tally("new.csv", new_run, 0.006, 1700)
+
+welds = listing("welds")
+assert all(row["old_id"] == row["new_id"] for row in welds), "a weld is matched wrongly"
+assert len(welds) > 0.98 * SECTIONS, len(welds)
+
+paired, singles = listing("paired"), listing("new") + listing("unmatched")
+for run, features in [("old", old_run), ("new", new_run)]:
+    listed = [row[run + "_id"] for row in paired] + [r["id"] for r in singles if r["run"] == run]
+    assert sorted(listed) == sorted(f[0] for f in features if f[2] == "corrosion"), run
+
+assert not any(row["new_id"].startswith("N") for row in paired), "a pair is in replaced pipe"
+right = sum(row["old_id"] == row["new_id"] for row in paired)
+lasting = sum(f[0].startswith("P") for f in new_run)
+print(f"{len(welds)} welds, {len(paired)} pairs, {right} right, of {lasting} lasting pits")
+assert right > 0.98 * lasting
