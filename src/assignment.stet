@@ -36,9 +36,12 @@ type Solver {
 }
 
 // A column can be freed for the new row at this total, by giving `choice` to `row`.
-type Offer { total: Int, row: Size, choice: Choice }
+type Offer { total: Int, row: Size, choice: Choice, is_held: Bool }
 
-fn is_better(a: Offer, b: Offer) -> Bool { (a.total, a.choice.column) < (b.total, b.choice.column) }
+// A free column wins a tie, since it ends the search.
+fn is_better(a: Offer, b: Offer) -> Bool {
+  (a.total, a.is_held, a.choice.column) < (b.total, b.is_held, b.choice.column)
+}
 
 fn Solver.add(edit self, row: Size) {
   var offers = Heap<Offer>(), settled = Map<Size, Offer>()
@@ -64,10 +67,9 @@ fn Solver.make_offers(
   without = Choice { column: @columns + row, cost: @cost_of_none }
   for choice in @choices[row] + [without] {
     if settled.has(choice.column) { continue }
-    offers.push(
-      Offer { total: base + choice.cost + @prices[choice.column], row, choice },
-      is_better,
-    )
+    total = base + choice.cost + @prices[choice.column]
+    is_held = @holders[choice.column] is not none
+    offers.push(Offer { total, row, choice, is_held }, is_better)
   }
 }
 

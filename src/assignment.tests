@@ -44,3 +44,8 @@ test "costs as little as trying everything" (costs: [[Cost?; 4]; 5], cost_of_non
 
   expect total == least_total(costs, [], cost_of_none)
 }
+
+test "many equal choices don't take long" {
+  row = List.filled_by(1000, column => Choice { column, cost: 0 })
+  expect cheapest(List.filled(1000, row), 1000, cost_of_none: 1).all(column => column is not none)
+}
