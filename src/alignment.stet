@@ -47,6 +47,32 @@ pub fn Odometry.lengths_agree(self, older: Metres, newer: Metres) -> Bool {
 }
 
 pub type Alignment { pub readonly matches: List<Match>, pub readonly stretches: List<Stretch> }
+  // Matched welds keep the same order in both runs, and none is matched twice.
+  claim every i in 1..@matches.size { @matches[i - 1].precedes(@matches[i]) }
+  // Stretches follow one another with no gap, in both runs.
+  claim every i in 1..@stretches.size { @stretches[i - 1].leads_to(@stretches[i]) }
+
+fn Match.precedes(self, next: Match) -> Bool { @older < next.older and @newer < next.newer }
+
+spec fn Stretch.leads_to(self, next: Stretch) -> Bool {
+  @older.end == next.older.start and @newer.end == next.newer.start
+}
+
+pub spec fn Alignment.is_replaced_at(self, run: Run, distance: Distance) -> Bool {
+  any stretch in @stretches {
+    stretch.is_replaced and stretch.span(run).start <= distance <= stretch.span(run).end
+  }
+}
+
+proof fn stretches_rise(alignment: Alignment, run: Run, first: Int, later: Int) {
+  require 0 <= first < later < alignment.stretches.size
+  claim alignment.stretches[first].span(run).end <= alignment.stretches[later].span(run).start
+  claim if first + 1 < later {
+    alignment.stretches[first].span(run).end < alignment.stretches[later].span(run).start
+  }
+
+  if first + 1 < later { stretches_rise(alignment, run, first, later - 1) }
+}
 
 // `repairs` are known from records, as readings of the newer run's odometer.
 pub fn Alignment.new(
@@ -56,6 +82,15 @@ pub fn Alignment.new(
   odometry: Odometry,
   repairs: [Span] = [],
 ) -> Alignment {
+  require every i in 1..matches.size { matches[i - 1].precedes(matches[i]) }
+
+  // No point of a known repair is ever taken for original pipe.
+  claim every stretch in result.stretches {
+    every repair in repairs {
+      stretch.is_replaced or repair.end <= stretch.newer.start or stretch.newer.end <= repair.start
+    }
+  }
+
   var stretches = List<Stretch>()
   for at in 1..matches.size {
     from = matches[at - 1]
@@ -121,7 +156,20 @@ pub type Place =
 // Finds what lies at a reading of one run's odometer. The welds at the ends of a replaced stretch
 // are part of it.
 pub fn Alignment.locate(self, run: Run, distance: Distance) -> Place {
+  claim (result is :replaced) == @is_replaced_at(run, distance)
+
   at = @stretches.partition_point(stretch => stretch.span(run).end < distance)
+  prove every i in 0..at { @stretches[i].span(run).end < distance } by {
+    if i < at - 1 { stretches_rise(self, run, i, at - 1) }
+  }
+
+  prove every i in at + 1..@stretches.size {
+    @stretches[at].span(run).end <= @stretches[i].span(run).start
+      and (i == at + 1 or @stretches[at].span(run).end < @stretches[i].span(run).start)
+  } by {
+    stretches_rise(self, run, at, i)
+  }
+
   stretch = @stretches.get(at) else return :outside
   span = stretch.span(run)
   if distance < span.start { return :outside }

@@ -21,14 +21,52 @@ pub type Reason =
 
 pub data Results { paired: List<Pair>, new: List<Single>, unmatched: List<Single> }
 
+spec fn times_single(singles: [Single], run: Run, defect: Int) -> Int {
+  singles.count(single => single.run == run and single.defect == defect)
+}
+
+spec fn Results.times_listed(self, run: Run, defect: Int) -> Int {
+  paired = match run {
+    :older => @paired.count(pair => pair.older == defect)
+    :newer => @paired.count(pair => pair.newer == defect)
+  }
+
+  paired + times_single(@new, run, defect) + times_single(@unmatched, run, defect)
+}
+
 // Both lists have to be in order of distance.
 pub fn compare(older: [Defect], newer: [Defect], alignment: Alignment, reach: Reach) -> Results {
+  // Every defect appears exactly once.
+  claim every at in 0..older.size { result.times_listed(:older, at) == 1 }
+  claim every at in 0..newer.size { result.times_listed(:newer, at) == 1 }
+
+  // A pair is within reach, and never in replaced pipe.
+  claim every pair in result.paired {
+    pair.older < older.size
+      and pair.newer < newer.size
+      and pair.depth_change == newer[pair.newer].depth - older[pair.older].depth
+      and clock.gap(older[pair.older].clock, newer[pair.newer].clock) <= reach.clock
+      and alignment.locate(:older, older[pair.older].distance) is :original(expected)
+      and -reach.axial <= newer[pair.newer].distance - expected <= reach.axial
+      and not alignment.is_replaced_at(:older, older[pair.older].distance)
+      and not alignment.is_replaced_at(:newer, newer[pair.newer].distance)
+  }
+
   choices = older.map(defect => choices_for(defect, newer, alignment, reach))
   partners = assignment.cheapest(choices, newer.size, cost_of_no_partner)
   var results = Results { paired: [], new: [], unmatched: [] }
 
   var is_paired = List.filled(newer.size, false)
   for at, defect in older {
+    invariant is_paired.size == newer.size
+    invariant every k in 0..older.size {
+      results.times_listed(:older, k) == if k < at { 1 } else { 0 }
+    }
+
+    invariant every k in 0..newer.size {
+      results.times_listed(:newer, k) == if is_paired[k] { 1 } else { 0 }
+    }
+
     if partners[at] is some(partner) {
       if is_paired[partner] or not may_pair(defect, newer[partner], alignment, reach) {
         panic("the assignment gives each defect one of its own choices, and no choice twice")
@@ -45,6 +83,11 @@ pub fn compare(older: [Defect], newer: [Defect], alignment: Alignment, reach: Re
 
   was_choice = offered_columns(choices, newer.size)
   for at, defect in newer {
+    invariant every k in 0..older.size { results.times_listed(:older, k) == 1 }
+    invariant every k in 0..newer.size {
+      results.times_listed(:newer, k) == if k < at or is_paired[k] { 1 } else { 0 }
+    }
+
     if is_paired[at] { continue }
     reason = why_single(alignment, :newer, defect, had_choice: was_choice[at])
     single = Single { run: :newer, defect: at, reason }
