@@ -64,16 +64,6 @@ pub spec fn Alignment.is_replaced_at(self, run: Run, distance: Distance) -> Bool
   }
 }
 
-proof fn stretches_rise(alignment: Alignment, run: Run, first: Int, later: Int) {
-  require 0 <= first < later < alignment.stretches.size
-  claim alignment.stretches[first].span(run).end <= alignment.stretches[later].span(run).start
-  claim if first + 1 < later {
-    alignment.stretches[first].span(run).end < alignment.stretches[later].span(run).start
-  }
-
-  if first + 1 < later { stretches_rise(alignment, run, first, later - 1) }
-}
-
 // `repairs` are known from records, as readings of the newer run's odometer.
 pub fn Alignment.new(
   older: [Weld],
@@ -159,15 +149,11 @@ pub fn Alignment.locate(self, run: Run, distance: Distance) -> Place {
   claim (result is :replaced) == @is_replaced_at(run, distance)
 
   at = @stretches.partition_point(stretch => stretch.span(run).end < distance)
-  prove every i in 0..at { @stretches[i].span(run).end < distance } by {
-    if i < at - 1 { stretches_rise(self, run, i, at - 1) }
-  }
+  prove every i in 0..at { @stretches[i].span(run).end < distance }
 
   prove every i in at + 1..@stretches.size {
     @stretches[at].span(run).end <= @stretches[i].span(run).start
       and (i == at + 1 or @stretches[at].span(run).end < @stretches[i].span(run).start)
-  } by {
-    stretches_rise(self, run, at, i)
   }
 
   stretch = @stretches.get(at) else return :outside
