@@ -68,7 +68,8 @@ test "sections of one length bring a warning" with scenarios {
     result = run_command("even even")
     expect result.exit_code == 0 and result.stdout.starts_with("Matched welds: 4 ")
     expect result.stderr
-      == "pipealign: warning: the sections are too few or too alike to confirm the alignment\n"
+      == "pipealign: warning: the sections are too few or too alike to confirm the alignment, "
+        + "or that the runs are of one line\n"
   })
 }
 

@@ -82,7 +82,10 @@ pub fn Scorer.step(self, from: Match, to: Match, scale: Scale, is_first: Bool) -
   missed = to.older - from.older + to.newer - from.newer - 2
   base = @valve_score(from, to) - missed_weld_cost * F64(missed)
   jitter = @jitter * F64(missed + 1).sqrt()
-  gain = if missed == 0 { @section_gains[from.older] } else { @typical_gain }
+
+  // A length that's rare only because a weld was missed says no more than a typical one.
+  var gain = @section_gains[from.older]
+  if missed > 0 { gain = min(gain, @typical_gain) }
 
   error = newer - scale.current * older
   adjusted = Scale { ..scale, current: scale.current + error / (older + 3.0 * @typical_section) }

@@ -118,3 +118,8 @@ test "new pipe of the same even lengths isn't matched out of step" {
   // With no pattern to go by, the gap may take in a few original sections too.
   expect found.matches.count(pair => pair.older <= 40 or pair.older >= 210) == 82
 }
+
+test "a missed weld isn't preferred to matching it" {
+  welds = [0.0, 12.0, 12.054, 12.109, 12.165, 12.166, 12.167, 12.168]
+  expect matched(welds, welds) == "0=0 1=1 2=2 3=3 4=4 5=5 6=6 7=7"
+}
