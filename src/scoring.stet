@@ -8,6 +8,7 @@ const near_miss_cost = 1.0
 const sudden_slip_cost = 6.0
 const gap_cost = 7.0
 const reroute_cost = 9.0  // the most that a gap's change in length adds
+const skipped_weld_cost = 2.0
 const shared_valve_gain = 6.0
 const lone_valve_cost = 3.0
 
@@ -40,6 +41,9 @@ pub fn median(values: [F64]) -> F64 { values.sorted_by(value => value)[(values.s
 // was last seen apart from the current one is kept as well.
 pub data Scale { current: F64 = 1.0, other: F64 = 1.0 }
 
+// What's assumed about where the two runs begin and end.
+pub type Extent = unknown | same
+
 pub type Scorer {
   pub older: read Pattern,
   pub newer: read Pattern,
@@ -47,10 +51,11 @@ pub type Scorer {
   jitter: F64,  // how far two readings of a section usually differ at most, apart from slip
   section_gains: List<F64>,
   typical_gain: F64,
+  extent: Extent,
 }
 
 // `jitter_share` is the jitter as a share of a typical section.
-pub fn Scorer.new(older: Pattern, newer: Pattern, jitter_share: F64) -> Scorer {
+pub fn Scorer.new(older: Pattern, newer: Pattern, jitter_share: F64, extent: Extent) -> Scorer {
   sections = older.sections()
   typical_section = median(sections)
   jitter = jitter_share * typical_section
@@ -71,6 +76,7 @@ pub fn Scorer.new(older: Pattern, newer: Pattern, jitter_share: F64) -> Scorer {
     jitter,
     typical_gain: median(section_gains),
     section_gains,
+    extent,
   }
 }
 
@@ -134,15 +140,23 @@ pub fn Scorer.scale_after_gap(self, at: Match, before: Scale) -> Scale {
 // Where nothing else decides, an alignment starts where the two odometers read the same.
 pub fn Scorer.start(self, at: Match) -> F64 {
   offset = (@newer.welds[at.newer] - @older.welds[at.older]).abs()
-  -overhang_cost(at.older > 0, at.newer > 0) - 0.1 * (1.0 + offset / @typical_section).ln()
+  -@overhang_cost(at.older, at.newer) - 0.1 * (1.0 + offset / @typical_section).ln()
 }
 
 pub fn Scorer.end(self, at: Match) -> F64 {
-  -overhang_cost(at.older < @older.welds.size - 1, at.newer < @newer.welds.size - 1)
+  -@overhang_cost(@older.welds.size - 1 - at.older, @newer.welds.size - 1 - at.newer)
+}
+
+// Takes the number of each run's welds that lie beyond one end of the alignment.
+fn Scorer.overhang_cost(self, older: Int, newer: Int) -> F64 {
+  loose_end_cost(older > 0, newer > 0) + match @extent {
+    :unknown => 0.0
+    :same => skipped_weld_cost * F64(older + newer)
+  }
 }
 
 // One run often goes further than the other, but it's odd for both to go on and not match.
-table overhang_cost(older_goes_on: Bool, newer_goes_on: Bool) -> F64 {
+table loose_end_cost(older_goes_on: Bool, newer_goes_on: Bool) -> F64 {
   false | false => 0.0
   true  | true  => 10.0
   _     | _     => 3.0

@@ -2,7 +2,7 @@
 // An alignment is a chain of steps over pipe whose lengths agree, with gaps where they don't.
 import ./alignment { Match, Odometry }
 import ./landmarks
-import ./scoring { Pattern, Scale, Scorer }
+import ./scoring { Extent, Pattern, Scale, Scorer }
 import ./tally { Tally }
 
 // A tool's precision isn't known, so the search tries each of these and keeps the best score. For
@@ -31,11 +31,28 @@ const convincing_score = 5.0
 const distinctive_gain = 3.0
 const distinctive_mean_gain = 0.5
 
-// `is_convincing` is false if lengths like these could well have agreed by chance.
-pub data Found { matches: List<Match>, is_convincing: Bool }
+pub data Found {
+  matches: List<Match>,
+  has_pattern: Bool,    // something besides the odometers speaks for these matches
+  is_convincing: Bool,  // and it's too much to be chance
+}
 
 pub fn find(older: Tally, newer: Tally, odometry: Odometry) -> Found {
-  var best = Found { matches: [], is_convincing: false }, best_score = -F64.infinity()
+  found = find_assuming(:unknown, older, newer, odometry)
+  shorter = min(older.welds.size, newer.welds.size)
+  if found.is_convincing or found.matches.size * 10 >= shorter * 9 { return found }
+
+  // Without a pattern, nothing pays for a gap, and the alignment stops at the first repair. Most
+  // runs go from the same launcher to the same receiver, so that's the next best thing to go by.
+  whole = find_assuming(:same, older, newer, odometry)
+  overrules_pattern = found.has_pattern and not Set.of(whole.matches).has_all(Set.of(found.matches))
+  if overrules_pattern or whole.matches.size <= found.matches.size { return found }
+  Found { ..whole, is_convincing: false }
+}
+
+fn find_assuming(extent: Extent, older: Tally, newer: Tally, odometry: Odometry) -> Found {
+  var best = Found { matches: [], has_pattern: false, is_convincing: false }
+  var best_score = -F64.infinity()
   if older.welds.size < 2 or newer.welds.size < 2 { return best }
   older_pattern = Pattern(older)
   newer_pattern = Pattern(newer)
@@ -45,7 +62,7 @@ pub fn find(older: Tally, newer: Tally, odometry: Odometry) -> Found {
   hints = landmarks.find(older_pattern, newer_pattern, max_slip)
   for share in jitter_shares {
     var search = Search {
-      scorer: Scorer(older_pattern, newer_pattern, share),
+      scorer: Scorer(older_pattern, newer_pattern, share, extent),
       older,
       newer,
       odometry,
@@ -58,6 +75,7 @@ pub fn find(older: Tally, newer: Tally, odometry: Odometry) -> Found {
       steps = search.steps_up_to(last_step)
       best = Found {
         matches: matches_of(search.without_adrift(steps)),
+        has_pattern: has_pattern(steps),
         is_convincing: score - step_bonus * F64(steps.size) >= convincing_score,
       }
 

@@ -123,3 +123,9 @@ test "a missed weld isn't preferred to matching it" {
   welds = [0.0, 12.0, 12.054, 12.109, 12.165, 12.166, 12.167, 12.168]
   expect matched(welds, welds) == "0=0 1=1 2=2 3=3 4=4 5=5 6=6 7=7"
 }
+
+test "sections of one length are followed past a repair" {
+  extra = each(0.0, 4.0)
+  newer = even_line(3) + [29.0, 34.0, 39.0] + even_line(3, first: 48.0 + extra)
+  expect matched(even_line(7), newer) == "0=0 1=1 2=2 4=6 5=7 6=8"
+}
