@@ -131,3 +131,80 @@ test "a repair has to be a rising range" with scenarios {
     expect result.exit_code == 2 and result.stderr.contains("two rising distances")
   })
 }
+
+// Welds W0 to W`last`, 12 m apart except after those that `odd` gives a length.
+fn even_tally(last: Size, missed: [Int], first: Int = 0, odd: [(Int, F64)] = []) -> Text {
+  var text = "id,distance,type,clock,depth\n", at = F64(first)
+  for number in 0..=last {
+    if not missed.has(number) { text.add("W{number},{at.to_fixed(3)},weld,,\n") }
+    at += odd.first_where(section => section.0 == number)?.1 else 12.0
+  }
+
+  text
+}
+
+// Returns the rows of one list, and whether there was a warning.
+fn listed(listing: Str, older: Str, newer: Str) -> (List<Text>, Bool) {
+  write_file("old", older)
+  write_file("new", newer)
+  result = run_command("old new --csv {listing}")
+  expect result.exit_code == 0
+  (result.stdout.lines()[1..].map(row => "{row}"), result.stderr.contains("warning"))
+}
+
+test "even pipe follows the odometers, though each run missed another weld" with scenarios {
+  with_examples(() => {
+    older = even_tally(20, [5]) + "P1,30,pit,6:00,20\n"
+    newer = even_tally(20, [8]) + "Q1,30,pit,6:00,55\nQ2,66,pit,6:00,21\n"
+    expect listed("paired", older, newer)
+      == (["P1,30.000,6:00,20.00,Q1,30.000,6:00,55.00,35.00"], true)
+  })
+}
+
+test "missed welds that line up don't confirm an alignment" with scenarios {
+  with_examples(() => {
+    in_both = List.filled_by(41, at => at).filter(at => not [5, 8, 15, 18, 25, 28].has(at))
+    expect listed("welds", even_tally(40, [5, 15, 25]), even_tally(40, [8, 18, 28]))
+      == (in_both.map(at => "W{at},{12 * at}.000,W{at},{12 * at}.000"), true)
+  })
+}
+
+test "a valve outweighs missed welds that line up" with scenarios {
+  with_examples(() => {
+    older = even_tally(40, [5, 15, 25]) + "V,126,valve,,\nP1,250,pit,11:55,30\n"
+    newer = even_tally(40, [8, 18, 28], first: 24) + "V,150,valve,,\nQ1,274,pit,0:05,42\n"
+    expect listed("paired", older, newer)
+      == (["P1,250.000,11:55,30.00,Q1,274.000,12:05,42.00,12.00"], false)
+  })
+}
+
+test "even pipe between short sections isn't called replaced" with scenarios {
+  with_examples(() => {
+    odd: List<(Int, F64)> = [(2, 5.0), (4, 7.3), (95, 3.4), (97, 8.6)]
+    older = even_tally(100, [20, 30, 40, 50, 60, 70], odd: odd)
+    newer = even_tally(100, [23, 33, 43, 53, 63, 73], odd: odd)
+    expect listed("replaced", older, newer) == ([], false)
+  })
+}
+
+const older_even: [u8] = embed "../examples/even_old.csv"
+const newer_even: [u8] = embed "../examples/even_new.csv"
+
+test "slip and scatter don't shift even pipe" with scenarios {
+  with_examples(() => {
+    pairs: List<Text> = [
+      "P1,129.043,5:30,25.00,Q1,128.416,5:30,61.00,36.00",
+      "P2,552.357,3:20,18.00,Q2,548.579,3:20,30.00,12.00",
+      "P3,3009.143,6:40,33.00,Q3,2986.168,6:40,35.00,2.00",
+    ]
+    expect listed("paired", older_even.utf8_lossy(), newer_even.utf8_lossy()) == (pairs, false)
+  })
+}
+
+test "a repair in even pipe is found" with scenarios {
+  with_examples(() => {
+    older = even_tally(40, [5, 15, 25]) + "V,126,valve,,\n"
+    newer = even_tally(40, [8, 18, 28]) + "V,126,valve,,\nN1,400,weld,,\nN2,403,weld,,\n"
+    expect listed("replaced", older, newer) == (["396.000,408.000,396.000,408.000"], false)
+  })
+}
