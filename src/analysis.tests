@@ -67,3 +67,53 @@ test "a run compared with itself pairs everything, and nothing has grown" (
   expect outcome.alignment.matches.size == welds.size
   expect outcome.results.paired.map(pair => pair.depth_change) == [0]
 }
+
+type Landmark = valve | short_section | neither
+
+// Pipe cut to one length, as two tools might see it. The scatter is in millimetres.
+data EvenLine { seed: u16, extra_sections: u8, scatter: Scatter, missed_percent: MissedPercent }
+type Scatter = Int where 0 <= it <= 40
+type MissedPercent = Int where 0 <= it <= 15
+
+fn EvenLine.plan(self) -> Plan {
+  Plan {
+    sections: 40 + Int(@extra_sections),
+    spread: 0.0,
+    short: 0.0,
+    jitter: F64(@scatter) / 1000.0,
+    missed: F64(@missed_percent) / 100.0,
+  }
+}
+
+// Expects each weld that both runs saw to be matched with itself, and no other match.
+fn expect_weld_for_weld(outcome: Analysis) {
+  older_ids = Set.of(outcome.older.welds.map(weld => weld.id))
+  in_both = outcome.newer.welds.map(weld => weld.id).filter(id => older_ids.has(id))
+  expect outcome.alignment.matches.map(pair => outcome.older.welds[pair.older].id) == in_both
+  expect outcome.alignment.matches.map(pair => outcome.newer.welds[pair.newer].id) == in_both
+}
+
+test "unchanged even pipe is matched weld for weld, whichever welds are missed" (
+  line: EvenLine,
+  landmark: Landmark,
+  place: u16,
+) {
+  even = line.plan()
+  section = Int(place) % even.sections
+  plan = match landmark {
+    :valve => Plan { ..even, valves: [section] }
+    :short_section => Plan { ..even, lengths: [(section, 5.0)] }
+    :neither => Plan { ..even, max_origin: 3.0 }
+  }
+
+  (older, newer) = simulate_runs(plan, Int(line.seed))
+
+  // A run has seen a section only if it has the welds at both its ends.
+  ends = ["W{section}", "W{section + 1}"]
+  is_seen = (older.welds + newer.welds).count(weld => ends.has(weld.id)) == 4
+  if landmark is not :neither and not is_seen { return }
+
+  outcome = analyze(older, newer, Settings {})
+  expect_weld_for_weld(outcome)
+  expect outcome.is_convincing == (landmark is not :neither)
+}

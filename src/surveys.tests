@@ -10,6 +10,10 @@ pub data Repair { at: Size, removed: Size, extra: F64 = 0.0 }
 pub data Plan {
   sections: Size,
   spread: F64 = 0.25,  // the standard deviation of a section's length, around 12 m
+  short: F64 = 0.02,  // the share of sections that are cut short
+  lengths: List<(Size, F64)> = [],  // sections that have a given length
+  valves: List<Size> = [],  // sections that have a valve in the middle
+  max_origin: F64 = 1000.0,  // the most that an odometer reads at the first weld
   jitter: F64 = 0.01,  // the standard deviation of a weld's reading
   missed: F64 = 0.01,  // the share of welds that each run misses
   repairs: List<Repair> = [],
@@ -26,7 +30,7 @@ pub fn simulate_runs(plan: Plan, seed: Int) -> (Tally, Tally) {
   var rng = random.new(seed), before = List<Feature>(), at = 0.0
   for number in 0..=plan.sections {
     before.push(Feature { id: "W{number}", at })
-    at += section_length(plan, edit rng)
+    at += plan.lengths.first_where(given => given.0 == number)?.1 else section_length(plan, edit rng)
   }
 
   after = repaired(before, plan, edit rng)
@@ -53,7 +57,7 @@ fn aged(pit: Pit, welds: [Feature], plan: Plan) -> Pit {
 }
 
 fn section_length(plan: Plan, edit rng: random.Rng) -> F64 {
-  if rng.chance(0.02) { 3.0 + 8.0 * rng.float() } else { 12.0 + plan.spread * rng.normal() }
+  if rng.chance(plan.short) { 3.0 + 8.0 * rng.float() } else { 12.0 + plan.spread * rng.normal() }
 }
 
 // New pipe starts with a short piece, as it does when it's cut to fit.
@@ -78,7 +82,7 @@ fn repaired(welds: [Feature], plan: Plan, edit rng: random.Rng) -> List<Feature>
 // The odometer starts anywhere, and its slip wanders by up to 1% either way.
 fn inspect(welds: [Feature], pits: [Pit], plan: Plan, edit rng: random.Rng) -> Tally {
   odometer = Odometer {
-    origin: 1000.0 * rng.float(),
+    origin: plan.max_origin * rng.float(),
     slip: 0.01 * rng.float() - 0.005,
     wave: 300.0 + 1000.0 * rng.float(),
   }
@@ -90,6 +94,12 @@ fn inspect(welds: [Feature], pits: [Pit], plan: Plan, edit rng: random.Rng) -> T
     // New welds are never missed: without its welds, a repair looks just like the original pipe.
     is_missed = rng.chance(plan.missed) and not weld.id.starts_with("N")
     if not is_missed { run.welds.push(Weld { id: weld.id, distance }) }
+  }
+
+  for section in plan.valves {
+    at = welds.find_where(weld => weld.id == "W{section}") else panic("the valve was replaced")
+    middle = (welds[at].at + welds[at + 1].at) / 2.0
+    run.valves.push(distance_of(odometer.reading(middle) + plan.jitter * rng.normal()))
   }
 
   for pit in pits {
