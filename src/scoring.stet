@@ -1,7 +1,7 @@
 // Says how well pieces of two runs fit. A score is the logarithm of how much likelier the lengths
 // are if the pipe is the same than if they agree by chance, so scores add up along a line.
 import ./alignment { Match }
-import ./tally { Tally }
+import ./tally { Metres, Tally }
 
 const missed_weld_cost = 2.0
 const near_miss_cost = 1.0
@@ -15,14 +15,19 @@ const lone_valve_cost = 3.0
 // However rare its length, one section isn't worth a gap.
 const max_section_gain = 6.0
 
-// One run's welds in metres, with the number of valves that come before each.
-pub data Pattern { welds: List<F64>, valves_before: List<Int> }
+// One run's welds, exactly and as floats, with the number of valves that come before each.
+pub data Pattern { distances: List<Metres>, welds: List<F64>, valves_before: List<Int> }
 
-pub fn Pattern.new(run: Tally) -> Pattern {
+pub fn Pattern.new(distances: [Metres], valves: [Metres]) -> Pattern {
   Pattern {
-    welds: run.welds.map(weld => F64(weld.distance)),
-    valves_before: run.welds.map(weld => run.valves.partition_point(at => at < weld.distance)),
+    distances,
+    welds: distances.map(distance => F64(distance)),
+    valves_before: distances.map(distance => valves.partition_point(at => at < distance)),
   }
+}
+
+pub fn Pattern.of_run(run: Tally) -> Pattern {
+  Pattern(run.welds.map(weld => Metres(weld.distance)), run.valves.map(at => Metres(at)))
 }
 
 pub fn Pattern.length(self, from: Size, to: Size) -> F64 { @welds[to] - @welds[from] }

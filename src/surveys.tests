@@ -9,13 +9,13 @@ pub data Repair { at: Size, removed: Size, extra: F64 = 0.0 }
 
 pub data Plan {
   sections: Size,
-  spread: F64 = 0.25,  // the standard deviation of a section's length, around 12 m
-  short: F64 = 0.02,  // the share of sections that are cut short
+  spread: F64 = 0.25,               // the standard deviation of a section's length, around 12 m
+  short: F64 = 0.02,                // the share of sections that are cut short
   lengths: List<(Size, F64)> = [],  // sections that have a given length
-  valves: List<Size> = [],  // sections that have a valve in the middle
-  max_origin: F64 = 1000.0,  // the most that an odometer reads at the first weld
-  jitter: F64 = 0.01,  // the standard deviation of a weld's reading
-  missed: F64 = 0.01,  // the share of welds that each run misses
+  valves: List<Size> = [],          // sections that have a valve in the middle
+  max_origin: F64 = 1000.0,         // the most that an odometer reads at the first weld
+  jitter: F64 = 0.01,               // the standard deviation of a weld's reading
+  missed: F64 = 0.01,               // the share of welds that each run misses
   repairs: List<Repair> = [],
   pits: Size = 0,
 }
@@ -30,7 +30,8 @@ pub fn simulate_runs(plan: Plan, seed: Int) -> (Tally, Tally) {
   var rng = random.new(seed), before = List<Feature>(), at = 0.0
   for number in 0..=plan.sections {
     before.push(Feature { id: "W{number}", at })
-    at += plan.lengths.first_where(given => given.0 == number)?.1 else section_length(plan, edit rng)
+    at += plan.lengths.first_where(given => given.0 == number)?.1
+      else section_length(plan, edit rng)
   }
 
   after = repaired(before, plan, edit rng)

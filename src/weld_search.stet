@@ -1,8 +1,10 @@
 // Finds which welds of two runs are the same, by dynamic programming over the older run's welds.
 // An alignment is a chain of steps over pipe whose lengths agree, with gaps where they don't.
 import ./alignment { Match, Odometry }
+import ./even_pipe
 import ./landmarks
 import ./scoring { Extent, Pattern, Scale, Scorer }
+import ./settling { Outcome }
 import ./tally { Tally }
 
 // A tool's precision isn't known, so the search tries each of these and keeps the best score. For
@@ -31,13 +33,27 @@ const convincing_score = 5.0
 const distinctive_gain = 3.0
 const distinctive_mean_gain = 0.5
 
-pub data Found {
+// `is_convincing` is false if the matches could be chance, or rest on the odometers alone.
+pub fn find(older: Tally, newer: Tally, odometry: Odometry) -> Outcome {
+  found = by_pattern(Pattern.of_run(older), Pattern.of_run(newer), odometry).outcome()
+
+  // In even pipe the search takes missed welds and scatter for a pattern, so that's done again.
+  trusted: [Match] = if found.is_convincing { found.matches } else { [] }
+  (older_line, newer_line) = even_pipe.lines(older, newer, trusted, odometry) else return found
+  settling.settle(older_line, newer_line, odometry, trusted, () => {
+    by_pattern(older_line.pattern(), newer_line.pattern(), odometry).outcome()
+  })
+}
+
+data Found {
   matches: List<Match>,
   has_pattern: Bool,    // something besides the odometers speaks for these matches
   is_convincing: Bool,  // and it's too much to be chance
 }
 
-pub fn find(older: Tally, newer: Tally, odometry: Odometry) -> Found {
+fn Found.outcome(self) -> Outcome { Outcome { matches: @matches, is_convincing: @is_convincing } }
+
+fn by_pattern(older: Pattern, newer: Pattern, odometry: Odometry) -> Found {
   found = find_assuming(:unknown, older, newer, odometry)
   shorter = min(older.welds.size, newer.welds.size)
   if found.is_convincing or found.matches.size * 10 >= shorter * 9 { return found }
@@ -50,19 +66,17 @@ pub fn find(older: Tally, newer: Tally, odometry: Odometry) -> Found {
   Found { ..whole, is_convincing: false }
 }
 
-fn find_assuming(extent: Extent, older: Tally, newer: Tally, odometry: Odometry) -> Found {
+fn find_assuming(extent: Extent, older: Pattern, newer: Pattern, odometry: Odometry) -> Found {
   var best = Found { matches: [], has_pattern: false, is_convincing: false }
   var best_score = -F64.infinity()
   if older.welds.size < 2 or newer.welds.size < 2 { return best }
-  older_pattern = Pattern(older)
-  newer_pattern = Pattern(newer)
 
   // The odometers' fixed tolerance adds a little to the slip that a probe may show.
   max_slip = F64(odometry.max_slip) / 100.0 + 0.005
-  hints = landmarks.find(older_pattern, newer_pattern, max_slip)
+  hints = landmarks.find(older, newer, max_slip)
   for share in jitter_shares {
     var search = Search {
-      scorer: Scorer(older_pattern, newer_pattern, share, extent),
+      scorer: Scorer(older, newer, share, extent),
       older,
       newer,
       odometry,
@@ -94,8 +108,8 @@ type Step { from: Match, to: Match, gain: F64, chain: Chain }
 
 type Search {
   scorer: Scorer,
-  older: read Tally,
-  newer: read Tally,
+  older: read Pattern,
+  newer: read Pattern,
   odometry: Odometry,
   landmarks: [Match],
   steps: List<Step> = [],
@@ -193,8 +207,8 @@ fn Search.extend(edit self, from: Match, chain: Chain) {
 
 fn Search.offer(edit self, from: Match, to: Match, chain: Chain) {
   if to.older >= @older.welds.size or to.newer >= @newer.welds.size { return }
-  older_length = @older.welds[to.older].distance - @older.welds[from.older].distance
-  newer_length = @newer.welds[to.newer].distance - @newer.welds[from.newer].distance
+  older_length = @older.distances[to.older] - @older.distances[from.older]
+  newer_length = @newer.distances[to.newer] - @newer.distances[from.newer]
   if not @odometry.lengths_agree(older_length, newer_length) { return }
 
   (gain, scale) = @scorer.step(from, to, chain.scale, is_first: chain.last_step is none)

@@ -7,7 +7,7 @@ fn even_line(welds: Size, first: F64 = 0.0) -> List<F64> {
   List.filled_by(welds, at => first + 12.0 * F64(at))
 }
 
-fn shown(found: Found) -> Text { found.matches.map(m => "{m.older}={m.newer}").join(" ") }
+fn shown(found: Outcome) -> Text { found.matches.map(m => "{m.older}={m.newer}").join(" ") }
 
 fn matched(older: [F64], newer: [F64]) -> Text {
   shown(find(tally_of(older), tally_of(newer), Odometry {}))

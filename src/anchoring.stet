@@ -1,0 +1,216 @@
+// Finds where even pipe lines up: at valves and odd sections that both runs saw, or by odometer.
+part of settling
+
+// A landmark is supported by those that follow it, until this many in a row weren't seen. More
+// support than the most only shows that the landmarks are evenly spaced.
+const max_misses = 4
+const max_support = 64.0
+
+// On a long line only some landmarks are tried, to keep to about this many pairs.
+const comparisons = 1_000_000
+
+// A long section may be a short one with a weld missed on either side, so it places little.
+const long_section_weight = 0.1
+
+// What speaks against an alignment, where a landmark that both runs saw counts 1 for it.
+const lone_landmark_doubt = 0.5
+const length_change_doubt = 1.5
+
+// A valve, or else the start of an odd section, which has a `length`.
+data Landmark { at: F64, section: Size, length: F64?, weight: F64 = 1.0 }
+
+type Run { line: read Line, landmarks: List<Landmark> }
+
+fn Run.new(line: Line) -> Run {
+  var landmarks = List<Landmark>()
+  for number, section in line.sections {
+    length = line.length(number)
+    if section.kind is not :odd or length > 2.0 * section.usual { continue }
+    weight = if line.is_long(number) { long_section_weight } else { 1.0 }
+    landmarks.push(Landmark { at: line.welds[number].at, section: number, length, weight })
+  }
+
+  for at in line.valves {
+    next = line.welds.partition_point(weld => weld.at <= at)
+    landmarks.push(Landmark {
+      at,
+      section: (next - 1).clamp(0, line.sections.size - 1),
+      length: none,
+    })
+  }
+
+  Run { line, landmarks: landmarks.sorted_by(landmark => landmark.at) }
+}
+
+// The landmarks in the sections from weld `first` to weld `last`.
+fn Run.between(self, first: Int, last: Int) -> [Landmark] {
+  start = @landmarks.partition_point(landmark => landmark.section < first)
+  @landmarks[start..@landmarks.partition_point(landmark => landmark.section < last)]
+}
+
+fn Run.is_like(self, own: Landmark, other: Landmark) -> Bool {
+  match (own.length, other.length) {
+    (some(a), some(b)) => (a - b).abs() <= @line.sections[own.section].allowance
+    (none, none) => true
+    else => false
+  }
+}
+
+// Whether this run saw the other's landmark, if its own distances are greater by `shift`.
+fn Run.saw(self, other: Landmark, shift: F64) -> Bool {
+  next = @landmarks.partition_point(own => own.at < other.at + shift)
+  @landmarks[max(next - 2, 0)..].first_items(4).any(own => {
+    @line.is_in_line(own.section, own.at - other.at - shift) and @is_like(own, other)
+  })
+}
+
+// The best landmark that both runs saw, or else the odometers' choice.
+fn Runs.anchor(self) -> Pair? {
+  origin = @by_odometers()
+  expected = if origin is some(pair) { @shift(pair) } else { 0.0 }
+  (landmark, support) = @best_landmark(@whole(), expected) else return origin
+
+  // Long sections alone don't overrule the odometers, if missed welds would explain them.
+  if support < 1.0 and origin is some(pair) {
+    before = @walk(pair, -1, @whole()).last() else pair
+    after = @walk(pair, 1, @whole()).last() else pair
+    if (Room { before, after }).has(landmark) { return pair }
+  }
+
+  landmark
+}
+
+// The first whole sections that the odometers put within half a section of each other.
+fn Runs.by_odometers(self) -> Pair? {
+  for older, weld in @older.line.welds {
+    newer = @newer.line.nearest(weld.reading, other => other.reading)
+    pair = Pair { older, newer }
+    if not @leads_into_whole_sections(pair, 1) { continue }
+    apart = (@newer.line.welds[newer].reading - weld.reading).abs()
+    if 2.0 * apart <= @newer.line.welds[newer + 1].reading - @newer.line.welds[newer].reading {
+      return pair
+    }
+  }
+
+  none
+}
+
+// A pair of welds beside the landmark that the most others confirm, and their total weight. To lie
+// at the `expected` shift is worth one more. A tie goes to the nearest to that, or to the shift at
+// which the room starts, since two runs often start at one place whatever their odometers say.
+fn Runs.best_landmark(self, room: Room, expected: F64) -> (Pair, F64)? {
+  older = @older.between(room.before.older, room.after.older)
+  newer = @newer.between(room.before.newer, room.after.newer)
+  starts = @shift(@bound(room, 1) else Pair { older: 0, newer: 0 })
+  var best: (Pair, F64)? = none, best_rank = (0.0, 0, 0.0), at = 0
+  while at < older.size {
+    landmark = older[at]
+    for other in newer {
+      if not @newer.is_like(other, landmark) { continue }
+      shift = other.at - landmark.at
+      bonus = if @older.line.is_in_line(landmark.section, shift - expected) { 1.0 } else { 0.0 }
+      apart = min((shift - expected).abs(), (shift - starts).abs() + @older.line.length(0))
+      could_win = (max_support + bonus, 2, -apart) > best_rank
+      if not could_win { continue }
+      pair = @beside(landmark, other, room) else continue
+      support = @support(older[at..], shift)
+      rank = (support + bonus, @sides_agreeing(pair, room), -apart)
+      if rank > best_rank {
+        best = (pair, support)
+        best_rank = rank
+      }
+    }
+
+    at += 1 + older.size * newer.size / comparisons
+  }
+
+  best
+}
+
+// Two welds near a pair of landmarks that are in line if the landmarks are.
+fn Runs.beside(self, landmark: Landmark, other: Landmark, room: Room) -> Pair? {
+  shift = other.at - landmark.at
+  opposite = @older.line.nearest(@newer.line.welds[other.section].at - shift, weld => weld.at)
+  for older in [landmark.section, landmark.section + 1, opposite] {
+    newer = @newer.line.nearest(@older.line.welds[older].at + shift, weld => weld.at)
+    pair = Pair { older, newer }
+    if room.has(pair) and @older.line.is_in_line(landmark.section, @shift(pair) - shift) {
+      return pair
+    }
+  }
+
+  none
+}
+
+// On how many sides the lengths agree for two sections. A repair's short pieces have others beside
+// them, which tells them from a lone short section of the same length.
+fn Runs.sides_agreeing(self, pair: Pair, room: Room) -> Int {
+  [1, -1].count(way => @next(pair, way, room) is some(to) and @next(to, way, room) is not none)
+}
+
+fn Runs.support(self, older: [Landmark], shift: F64) -> F64 {
+  var support = 0.0, misses = 0
+  for landmark in older {
+    if @newer.saw(landmark, shift) {
+      support += landmark.weight
+      if support >= max_support { return max_support }
+      misses = 0
+    } else {
+      misses += 1
+      if misses == max_misses { break }
+    }
+  }
+
+  support
+}
+
+// A walk from `start` is in doubt from the first valve that only one run saw, unless both saw a
+// landmark after that.
+fn Runs.beyond_doubt(self, start: Pair, walked: [Pair]) -> [Pair] {
+  var end = walked.size
+  for at, to in reverse walked {
+    from = walked.get(at - 1) else start
+    landmarks = @older.between(min(from.older, to.older), max(from.older, to.older))
+    if landmarks.any(landmark => @newer.saw(landmark, @shift(from))) { break }
+    if @lone_valves(from, to) > 0 { end = at }
+  }
+
+  walked[..end]
+}
+
+// The valves between two matches that only one run saw.
+fn Runs.lone_valves(self, a: Pair, b: Pair) -> Int {
+  older = @older.between(min(a.older, b.older), max(a.older, b.older))
+  newer = @newer.between(min(a.newer, b.newer), max(a.newer, b.newer))
+  older.count(own => own.length is none and not @newer.saw(own, @shift(a)))
+    + newer.count(own => own.length is none and not @older.saw(own, -@shift(a)))
+}
+
+// Any two lines have a landmark or two that look alike, but they can only be brought together by
+// changes of length.
+fn Runs.evidence(self, pairs: [Pair]) -> F64 {
+  var evidence = 0.0
+  for at in 1..pairs.size {
+    (from, to) = (pairs[at - 1], pairs[at])
+    if not @keeps_length(from, to) {
+      evidence -= length_change_doubt
+      continue
+    }
+
+    // A valve may lie before the first weld or after the last.
+    first = if at == 1 { 0 } else { from.older }
+    last = if at == pairs.size - 1 { @older.line.welds.size } else { to.older }
+    is_one_section = to == (Pair { older: from.older + 1, newer: from.newer + 1 })
+    for landmark in @older.between(first, last) {
+      if @newer.saw(landmark, @shift(from)) {
+        evidence += landmark.weight
+      } else if landmark.length is not none and is_one_section {
+        evidence -= lone_landmark_doubt
+      }
+    }
+
+    evidence -= lone_landmark_doubt * F64(@lone_valves(from, to))
+  }
+
+  evidence
+}

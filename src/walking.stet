@@ -1,0 +1,68 @@
+// Follows two runs from a pair of welds, forward if `way` is 1 and back if it's -1.
+part of settling
+
+// The matches beyond `start`, for as long as the lengths agree.
+fn Runs.walk(self, start: Pair, way: Int, room: Room) -> List<Pair> {
+  var pairs = List<Pair>(), from = start
+  while @next(from, way, room) is some(to) {
+    pairs.push(to)
+    from = to
+  }
+
+  pairs
+}
+
+// A weld may be passed over only where the other run has a long section, as it would if it had
+// missed that weld.
+fn Runs.next(self, from: Pair, way: Int, room: Room) -> Pair? {
+  var to = Pair { older: from.older + way, newer: from.newer + way }
+  behind = if way > 0 { 1 } else { 0 }
+  while room.has(to) {
+    if @agrees(from, to) { return to }
+    if (@shift(to) - @shift(from)) * F64(way) > 0.0 {
+      if not @newer.line.is_long(to.newer - behind) { break }
+      to.older += way
+    } else {
+      if not @older.line.is_long(to.older - behind) { break }
+      to.newer += way
+    }
+  }
+
+  none
+}
+
+// Over many sections the slip that's allowed comes to a whole one, so the welds must be near too.
+fn Runs.agrees(self, from: Pair, to: Pair) -> Bool {
+  older = @older.line.welds[to.older].reading - @older.line.welds[from.older].reading
+  newer = @newer.line.welds[to.newer].reading - @newer.line.welds[from.newer].reading
+  usual = @older.line.sections[min(from.older, to.older)].usual
+  even_pipe.lengths_agree(@odometry, older.abs(), newer.abs())
+    and (@shift(to) - @shift(from)).abs() < usual / 4.0
+}
+
+// Where whole sections go on in line with `from`, after a repair that kept the line's length.
+fn Runs.past_repair(self, from: Pair, way: Int, room: Room) -> Pair? {
+  var older = from.older + way
+  while room.before.older < older < room.after.older {
+    expected = @older.line.welds[older].at + @shift(from)
+    pair = Pair { older, newer: @newer.line.nearest(expected, weld => weld.at) }
+    if room.has(pair) and @keeps_length(from, pair) and @leads_into_whole_sections(pair, way) {
+      return pair
+    }
+
+    older += way
+  }
+
+  none
+}
+
+fn Runs.leads_into_whole_sections(self, pair: Pair, way: Int) -> Bool {
+  behind = if way > 0 { 0 } else { 1 }
+  @older.line.sections.get(pair.older - behind)?.kind == :whole
+    and @newer.line.sections.get(pair.newer - behind)?.kind == :whole
+    and @agrees(pair, Pair { older: pair.older + way, newer: pair.newer + way })
+}
+
+fn Runs.keeps_length(self, from: Pair, to: Pair) -> Bool {
+  @older.line.is_in_line(min(from.older, to.older), @shift(to) - @shift(from))
+}
