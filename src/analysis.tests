@@ -117,3 +117,38 @@ test "unchanged even pipe is matched weld for weld, whichever welds are missed" 
   expect_weld_for_weld(outcome)
   expect outcome.is_convincing == (landmark is not :neither)
 }
+
+fn expect_two_repairs(line: EvenLine) {
+  repairs: List<Repair> = [Repair { at: 12, removed: 2 }, Repair { at: 24, removed: 3 }]
+  plan = Plan { ..line.plan(), missed: 0.0, valves: [35], repairs }
+  (older, newer) = simulate_runs(plan, Int(line.seed))
+  outcome = analyze(older, newer, Settings {})
+  expect_weld_for_weld(outcome)
+  expect outcome.alignment.stretches.count(stretch => stretch.is_replaced) == 2
+}
+
+test "even pipe is followed past repairs, which alone are called replaced" (line: EvenLine) {
+  expect_two_repairs(line)
+}
+
+test "even pipe that reads a little rough by chance is still followed" {
+  expect_two_repairs(EvenLine { seed: 6, extra_sections: 206, scatter: 10, missed_percent: 0 })
+}
+
+test "a landmark settles even pipe beyond a change of length" {
+  // With these changes the new pipe can't end in a 12 m piece, which would pass for the original.
+  plan = Plan {
+    sections: 150,
+    spread: 0.0,
+    short: 0.0,
+    missed: 0.05,
+    valves: [10, 140],
+    repairs: [Repair { at: 70, removed: 2, extra: each(-13.0, 12.0, 35.0) }],
+    max_origin: 100.0,
+  }
+
+  (older, newer) = simulate_runs(plan, seed: each(0..4))
+  outcome = analyze(older, newer, Settings {})
+  expect_weld_for_weld(outcome)
+  expect outcome.is_convincing
+}

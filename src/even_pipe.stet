@@ -128,13 +128,19 @@ fn scatter(older: [F64], newer: [F64], matches: [Match]) -> (F64, F64) {
 
 // What's expected of the sections in each block. Returns none unless over `least_share` are even.
 fn even_blocks(lengths: [F64], scatter: F64, least_share: F64) -> List<Section>? {
-  blocks = List.filled_by(lengths.size.ceil_div(block), at => {
+  blocks = judge_blocks(lengths, scatter)
+  share = F64(blocks.count(expected => expected.kind is :whole)) / F64(blocks.size)
+  if share <= least_share { return none }
+
+  // On a line that's mostly even, a block that's a little too rough is so by chance.
+  if share > 0.7 { judge_blocks(lengths, 2.0 * scatter) } else { blocks }
+}
+
+fn judge_blocks(lengths: [F64], scatter: F64) -> List<Section> {
+  List.filled_by(lengths.size.ceil_div(block), at => {
     first = max(at * block - margin, 0)
     judge(lengths[first..min((at + 1) * block + margin, lengths.size)], scatter)
   })
-
-  even = blocks.count(expected => expected.kind is :whole)
-  if F64(even) > least_share * F64(blocks.size) { blocks } else { none }
 }
 
 // Says whether some sections are even pipe, as their kind, and what length is usual among them.

@@ -1,5 +1,6 @@
 import ./samples { tally_of }
 import ./surveys { Plan, Repair, simulate_runs }
+import ./tally { Metres }
 
 const line: List<F64> = [0.0, 12.1, 23.5, 35.9, 45.7, 57.6, 68.3, 80.9, 92.1, 102.3, 114.6]
 
@@ -128,4 +129,99 @@ test "sections of one length are followed past a repair" {
   extra = each(0.0, 4.0)
   newer = even_line(3) + [29.0, 34.0, 39.0] + even_line(3, first: 48.0 + extra)
   expect matched(even_line(7), newer) == "0=0 1=1 2=2 4=6 5=7 6=8"
+}
+
+// Expects each weld that both runs saw to be matched with the one that's `offset` further on.
+fn expect_offset(older: Tally, newer: Tally, offset: Metres) -> Outcome {
+  found = find(older, newer, Odometry {})
+  in_newer = Set.of(newer.welds.map(weld => weld.distance - offset))
+  in_both = older.welds.map(weld => Metres(weld.distance)).filter(at => in_newer.has(at))
+  expect found.matches.map(pair => Metres(older.welds[pair.older].distance)) == in_both
+  expect found.matches.map(pair => newer.welds[pair.newer].distance - offset) == in_both
+  found
+}
+
+test "no two missed welds shift even pipe, even beside its one odd section" {
+  welds = even_line(9) + even_line(9, first: 96.0 + each(12.0, 5.0))
+  (in_older, in_newer) = (each(0..18), each(0..18))
+  older = tally_of(without(welds, in_older, in_older + 1))
+  _ = expect_offset(older, tally_of(without(welds, in_newer, in_newer + 1)), 0)
+}
+
+test "rows of missed welds don't shift even pipe" {
+  older = tally_of(without(even_line(60), 10, 18))
+  expect not expect_offset(older, tally_of(without(even_line(60), 40, 48)), 0).is_convincing
+}
+
+test "the odometers decide even pipe, however the runs overlap" {
+  newer = tally_of(even_line(40, first: 121.0))
+  expect not expect_offset(tally_of(even_line(40)), newer, 1).is_convincing
+}
+
+test "a valve decides even pipe, however little the runs overlap" {
+  older = tally_of(even_line(400), [4686.0])
+  expect expect_offset(older, tally_of(even_line(400), [126.0]), -4560).is_convincing
+}
+
+test "an odd section decides even pipe" {
+  welds = even_line(20) + even_line(20, first: 228.0 + each(3.0, 11.7, 18.0))
+  newer = tally_of(welds[3..].map(at => at + 100.0))
+  expect expect_offset(tally_of(welds), newer, 100).is_convincing
+}
+
+test "a valve is placed among missed welds, and on either side of a weld" {
+  older = tally_of(without(even_line(30), 11, 12), [each(119.98, 120.02)])
+  newer = tally_of(without(even_line(30, first: 60.0), 10, 11), [180.0])
+  expect expect_offset(older, newer, 60).is_convincing
+}
+
+test "valves that only one run saw don't shift even pipe" {
+  older = tally_of(even_line(60), [66.0, 306.0])
+  _ = expect_offset(older, tally_of(even_line(60), [66.0, 522.0]), 0)
+
+  // Evenly spaced valves would also line up one further on.
+  older_spaced = tally_of(even_line(60), [66.0, 186.0])
+  _ = expect_offset(older_spaced, tally_of(even_line(60), [186.0, 306.0]), 0)
+}
+
+test "two valves show that whole sections were let into even pipe" {
+  older = tally_of(even_line(60), [30.0, 90.0, 570.0, 666.0])
+  found = find(older, tally_of(even_line(61), [30.0, 90.0, 582.0, 678.0]), Odometry {})
+  for pair in found.matches {
+    expect pair.older > 7 or pair.newer == pair.older
+    expect pair.older < 48 or pair.newer == pair.older + 1
+  }
+
+  expect found.matches.size == 60
+}
+
+// Five sections from `first` read 2% long.
+fn slipped(first: F64) -> List<F64> {
+  even_line(60).map(at => at + 0.02 * (at - first).clamp(0.0, 60.0))
+}
+
+test "spells of slip aren't odd sections" {
+  found = find(tally_of(slipped(120.0)), tally_of(slipped(360.0)), Odometry {})
+  expect found.matches.size == 60 and found.matches.all(pair => pair.older == pair.newer)
+  expect not found.is_convincing
+}
+
+test "a pattern, or a change of pipe, settles the even pipe beside it" {
+  var welds = even_line(80)
+  is_patterned = each(true, false)
+  for number in 0..60 {
+    length = if is_patterned { 12.0 + F64(number * number % 17 - 8) / 10.0 } else { 18.0 }
+    welds.push(welds[welds.size - 1] + length)
+  }
+
+  older = tally_of(without(without(welds, 30, 31), 10, 11))
+  newer = tally_of(without(without(welds, 33, 34), 13, 14).map(at => at + 48.0))
+  expect expect_offset(older, newer, 48).is_convincing
+}
+
+test "even pipe of wildly different lengths is aligned within any tolerance" {
+  welds = List.filled_by(60, at => 0.001 * F64(at)) + List.filled_by(60, at => 1.0e7 * F64(at + 1))
+  run = tally_of(welds.reversed().map(at => -at) + [5.0e8])
+  found = find(run, tally_of(welds), Odometry { tolerance: 1_000_000_000 })
+  expect not found.matches.is_empty()
 }
