@@ -15,6 +15,7 @@ const long_section_weight = 0.1
 // What speaks against an alignment, where a landmark that both runs saw counts 1 for it.
 const lone_landmark_doubt = 0.5
 const length_change_doubt = 1.5
+const repair_doubt = 1.0
 
 // A valve, or else the start of an odd section, which has a `length`.
 data Landmark { at: F64, section: Size, length: F64?, weight: F64 = 1.0 }
@@ -189,13 +190,19 @@ fn Runs.lone_valves(self, a: Pair, b: Pair) -> Int {
 // Any two lines have a landmark or two that look alike, but they can only be brought together by
 // changes of length.
 fn Runs.evidence(self, pairs: [Pair]) -> F64 {
-  var evidence = 0.0
+  last_pair = pairs.last() else return 0.0
+  ends = Pair { older: @whole().after.older - 1, newer: @whole().after.newer - 1 }
+  is_end_to_end = pairs[0] == (Pair { older: 0, newer: 0 }) and last_pair == ends
+  var evidence = -repair_doubt * F64(@open_ends(pairs).size)
   for at in 1..pairs.size {
     (from, to) = (pairs[at - 1], pairs[at])
     if not @keeps_length(from, to) {
       evidence -= length_change_doubt
       continue
     }
+
+    // A repair may have let in whole sections, unless the runs start and end together.
+    if not is_end_to_end and @next(from, 1, @whole()) != to { evidence -= repair_doubt }
 
     // A valve may lie before the first weld or after the last.
     first = if at == 1 { 0 } else { from.older }

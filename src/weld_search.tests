@@ -225,3 +225,14 @@ test "even pipe of wildly different lengths is aligned within any tolerance" {
   found = find(run, tally_of(welds), Odometry { tolerance: 1_000_000_000 })
   expect not found.matches.is_empty()
 }
+
+test "a lone valve doesn't vouch for pipe beyond a repair that may have changed the length" {
+  older = tally_of(even_line(30), [18.0])
+  (rest, is_convincing) = each(
+    (even_line(14, first: 192.0), true),   // The runs end together.
+    (even_line(14, first: 216.0), false),  // Two whole sections were let in.
+    (even_line(20, first: 196.0), false),
+  )
+  newer = tally_of(even_line(15) + [171.0, 176.0] + rest, [18.0])
+  expect find(older, newer, Odometry {}).is_convincing == is_convincing
+}
