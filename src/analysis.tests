@@ -133,6 +133,7 @@ test "even pipe is followed past repairs, which alone are called replaced" (line
 
 test "even pipe that reads a little rough by chance is still followed" {
   expect_two_repairs(EvenLine { seed: 6, extra_sections: 206, scatter: 10, missed_percent: 0 })
+  expect_two_repairs(EvenLine { seed: 44913, extra_sections: 98, scatter: 8, missed_percent: 0 })
 }
 
 test "a landmark settles even pipe beyond a change of length" {
@@ -151,4 +152,10 @@ test "a landmark settles even pipe beyond a change of length" {
   outcome = analyze(older, newer, Settings {})
   expect_weld_for_weld(outcome)
   expect outcome.is_convincing
+}
+
+test "scatter that agrees by luck for part of a line isn't a pattern" {
+  line = EvenLine { seed: 8, extra_sections: 66, scatter: 16, missed_percent: 8 }
+  (older, newer) = simulate_runs(Plan { ..line.plan(), lengths: [(8, 5.0)] }, seed: 8)
+  expect_weld_for_weld(analyze(older, newer, Settings {}))
 }

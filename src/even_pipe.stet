@@ -10,9 +10,12 @@ const margin = 20
 
 // Roughness is the usual difference between neighbouring sections, in metres. Pipe is even if it's
 // hardly rougher than the scatter would make it, within these bounds.
-const min_roughness = 0.012
+const min_roughness = 0.02
 const max_roughness = 0.15
 const roughness_per_scatter = 1.4
+
+// This many matches measure the scatter, however little of the runs they cover.
+const ample_matches = 200
 
 // Lengths within this share of each other may have been cut the same.
 const similar = 0.05
@@ -115,11 +118,13 @@ fn scatter(older: [F64], newer: [F64], matches: [Match]) -> (F64, F64) {
     }
   }
 
-  // The search picks out sections that happen to agree, so a few of them show little.
+  // The search picks out sections that happen to agree, so a few of them, or a small part of the
+  // line, show less than the whole scatter.
   errors = steps.map(((a, b)) => (a - b).abs()).sorted_by(error => error)
   at_most =
     errors.get(errors.size / 2 + errors.size.isqrt() + 2) else return (max_roughness, max_roughness)
-  limit = max(roughness_per_scatter * median(errors), at_most)
+  is_ample = matches.size >= min(ample_matches, min(older.size, newer.size) * 3 / 4)
+  limit = max(roughness_per_scatter * median(errors), at_most) * if is_ample { 1.0 } else { 2.0 }
 
   // If one run is rougher than the other, it's by its own scatter.
   excess = median(steps.map(((a, _)) => a.abs())) - median(steps.map(((_, b)) => b.abs()))
@@ -133,7 +138,7 @@ fn even_blocks(lengths: [F64], scatter: F64, least_share: F64) -> List<Section>?
   if share <= least_share { return none }
 
   // On a line that's mostly even, a block that's a little too rough is so by chance.
-  if share > 0.7 { judge_blocks(lengths, 2.0 * scatter) } else { blocks }
+  if share > 0.5 { judge_blocks(lengths, 2.0 * scatter) } else { blocks }
 }
 
 fn judge_blocks(lengths: [F64], scatter: F64) -> List<Section> {
