@@ -1,12 +1,11 @@
 # Notes
 
 ## Open questions about the spec
-- **The tally's layout isn't given.** README.md describes the one that was chosen.
-- **Nothing in a tally says that pipe was replaced,** so it's inferred from the welds. Where the
-  welds fit both a repair and a missed weld, the stretch counts as replaced, since a false pair
-  hides more than a missing one.
-- **Is a defect in replaced pipe new or unmatched?** The newer run's is listed as new and the older
-  run's as unmatched, each with the reason `replaced_pipe`.
+- **Even pipe has no landmark, and its odometers overlap by under half. Are there results?** There
+  are none, by the rule below on alignments that could be chance. If the readings don't overlap at
+  all, the runs are taken to cover the same pipe, with the warning.
+- **How does one know that both runs saw the same valve?** If each run lists just one, at the same
+  place in its section, it's taken to be the same, whatever the odometers say.
 
 ## Rules that must always hold
 1. Matched welds keep the same order in both runs, and no weld is matched twice.
@@ -17,17 +16,35 @@
    is taken out.
 6. A pair's change in depth is the newer depth less the older one.
 7. A row that can't be understood stops the run. It's never skipped in silence.
+8. Which welds a tool happened to miss doesn't shift the alignment of unchanged pipe.
 
 ## Other rules
 - Both runs go in the same direction. They may start and end at different places.
+- Replacement is inferred from the welds. Where they fit both a repair and a missed weld, the stretch
+  counts as replaced, since a false pair hides more than a missing one.
 - The pipe between two matched welds counts as replaced if its length changed by more than
   `--length-tolerance` plus `--max-slip`, or if each run has a weld there that the other lacks. So a
   severe slip, or neighbouring welds missed by different runs, shows as a replacement.
 - Welds that only one run has count as missed if the stretch is longer than 1.2 typical sections for
   one such weld, 2.2 for two, and so on. Otherwise it counts as replaced. The typical section is the
   median of the ten on each side in the older run.
-- Pipe with no pattern, between two replacements that changed the line's length, is counted as part
-  of one replacement.
+- Pipe is even where most of fifty sections have one length, and neighbours usually differ by no
+  more than the readings' scatter explains, and by at most 15 cm. There, a length that missed welds,
+  scatter or a spell of slip would explain is no evidence of where the runs line up.
+- A landmark is a valve, an odd-length section, or a change from one length of pipe to another. Both
+  runs have to put it within a tenth of a section of the same place.
+- A section that's over 1.2 usual ones long may be a short one with a missed weld, so it doesn't
+  overrule the odometers where missed welds would explain the difference.
+- If landmarks fit in several ways, the way that fits the most of them wins. To agree with the
+  odometers counts as one more.
+- While the lengths agree, one valve doesn't shift even pipe that another landmark has settled. Two
+  do, and the change is put just before them.
+- With no landmark beyond it, a repair in even pipe is taken to have kept the line's length if the
+  welds after it are in line.
+- Even pipe also gets the warning if its shared landmarks are outweighed by changes of length, by
+  landmarks that only one run saw, or by repairs where the runs don't start and end together.
+- Pipe with no pattern or landmark, between two replacements that changed the line's length, is
+  counted as part of one replacement.
 - `--replaced` marks the whole of each stretch between matched welds that it reaches into.
 - An alignment that could be chance is used, with the warning, only if it matches over half of the
   welds of the run that has fewer. Otherwise there are no results.
