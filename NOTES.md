@@ -20,8 +20,8 @@
 
 ## Other rules
 - Both runs go in the same direction. They may start and end at different places.
-- Replacement is inferred from the welds. Where they fit both a repair and a missed weld, the stretch
-  counts as replaced, since a false pair hides more than a missing one.
+- Replacement is inferred from the welds. Where they fit both a repair and a missed weld, the
+  stretch counts as replaced, since a false pair hides more than a missing one.
 - The pipe between two matched welds counts as replaced if its length changed by more than
   `--length-tolerance` plus `--max-slip`, or if each run has a weld there that the other lacks. So a
   severe slip, or neighbouring welds missed by different runs, shows as a replacement.

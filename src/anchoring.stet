@@ -1,9 +1,10 @@
 // Finds where even pipe lines up: at valves and odd sections that both runs saw, or by odometer.
 part of settling
 
-// A landmark is supported by those that follow it, until this many in a row weren't seen. More
-// support than the most only shows that the landmarks are evenly spaced.
+// A landmark is supported by those that follow it, until this many in a row weren't seen.
 const max_misses = 4
+
+// Evenly spaced valves support many shifts. Capping the support leaves those to the odometers.
 const max_support = 64.0
 
 // On a long line only some landmarks are tried, to keep to about this many pairs.
