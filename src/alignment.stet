@@ -98,7 +98,7 @@ pub fn Alignment.new(
 }
 
 // Pipe is the original if it has kept its length, and one run's missed welds explain the rest.
-fn looks_replaced(
+pub fn looks_replaced(
   older: [Weld],
   newer: [Weld],
   from: Match,

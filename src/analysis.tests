@@ -1,6 +1,15 @@
 import ./tally { Defect, Distance, Metres, Weld }
 import ./surveys { Plan, Repair, simulate_runs }
 
+// A repair whose new welds were all missed leaves no trace, so it has to come from the records.
+fn untraced(repairs: [Repair], newer: Tally) -> List<Span> {
+  repairs.filter_map(repair => {
+    at = try newer.welds.find_where(weld => weld.id == "W{repair.at}")
+    if newer.welds[at + 1].id.starts_with("N") { return none }
+    Span { start: newer.welds[at].distance, end: newer.welds[at + 1].distance }
+  })
+}
+
 test "finds the true pairs on a simulated line, and none in replaced pipe" {
   repairs: List<Repair> = [
     Repair { at: 50, removed: 1 },
@@ -9,7 +18,7 @@ test "finds the true pairs on a simulated line, and none in replaced pipe" {
     Repair { at: 450, removed: 4, extra: 80.0 },
   ]
   (older, newer) = simulate_runs(Plan { sections: 600, repairs, pits: 400 }, seed: each(0..10))
-  results = analyze(older, newer, Settings {}).results
+  results = analyze(older, newer, Settings { repairs: untraced(repairs, newer) }).results
   for pair in results.paired {
     expect older.defects[pair.older].id == newer.defects[pair.newer].id
     expect pair.depth_change == surveys.growth
@@ -158,4 +167,35 @@ test "scatter that agrees by luck for part of a line isn't a pattern" {
   line = EvenLine { seed: 8, extra_sections: 66, scatter: 16, missed_percent: 8 }
   (older, newer) = simulate_runs(Plan { ..line.plan(), lengths: [(8, 5.0)] }, seed: 8)
   expect_weld_for_weld(analyze(older, newer, Settings {}))
+}
+
+// A new weld can't be told from an old one that was this close to the same place.
+const coincidence = 0.2
+
+// Expects no match in new pipe but by coincidence, and without one, no pair there.
+fn expect_new_pipe_apart(plan: Plan, seed: Int) {
+  (older, newer) = simulate_runs(plan, seed)
+  (before, after) = surveys.true_positions(plan, seed)
+  outcome = analyze(older, newer, Settings {})
+  ids = outcome.alignment.matches.map(
+    pair => (older.welds[pair.older].id, newer.welds[pair.newer].id)
+  )
+  mistaken = ids.filter(((old_id, new_id)) => old_id != new_id)
+  for (old_id, new_id) in mistaken {
+    moved = (after.get(new_id) else panic("no such weld"))
+      - (before.get(old_id) else panic("no such weld"))
+    expect min(moved.abs(), (moved - plan.repairs[0].extra).abs()) < coincidence
+  }
+
+  in_new_pipe = outcome.results.paired.count(pair => newer.defects[pair.newer].id.starts_with("N"))
+  expect in_new_pipe == 0 or not mistaken.is_empty()
+  original = newer.welds.count(weld => weld.id.starts_with("W"))
+  expect ids.size * 100 >= original * 80
+}
+
+test "new pipe isn't matched in a long replacement, whichever of its welds are missed" {
+  set_time_limit(120s)
+  repairs: List<Repair> = [Repair { at: 30, removed: 60, extra: each(0.0, 17.0) }]
+  plan = Plan { sections: 120, missed: 0.03, repairs, pits: 300 }
+  expect_new_pipe_apart(plan, seed: each(0..15))
 }

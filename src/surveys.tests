@@ -27,20 +27,35 @@ type Pit { id: Text, at: F64, clock: Int, depth: Int }
 pub const growth = 7
 
 pub fn simulate_runs(plan: Plan, seed: Int) -> (Tally, Tally) {
-  var rng = random.new(seed), before = List<Feature>(), at = 0.0
-  for number in 0..=plan.sections {
-    before.push(Feature { id: "W{number}", at })
-    at += plan.lengths.first_where(given => given.0 == number)?.1
-      else section_length(plan, edit rng)
-  }
-
+  var rng = random.new(seed)
+  (before, length) = built(plan, edit rng)
   after = repaired(before, plan, edit rng)
   pits = List.filled_by(plan.pits, number => {
-    Pit { id: "P{number}", at: at * rng.float(), clock: rng.below(720), depth: rng.below(60) }
+    Pit { id: "P{number}", at: length * rng.float(), clock: rng.below(720), depth: rng.below(60) }
   })
 
   later_pits = pits.map(pit => aged(pit, before, plan))
   (inspect(before, pits, plan, edit rng), inspect(after, later_pits, plan, edit rng))
+}
+
+// Where each weld of those runs really is, by its id, before the repairs and after them.
+pub fn true_positions(plan: Plan, seed: Int) -> (Map<Text, F64>, Map<Text, F64>) {
+  var rng = random.new(seed)
+  (before, _) = built(plan, edit rng)
+  after = repaired(before, plan, edit rng)
+  (Map.of(before, weld => (weld.id, weld.at)), Map.of(after, weld => (weld.id, weld.at)))
+}
+
+// The original welds, and the line's length, which runs a section past the last of them.
+fn built(plan: Plan, edit rng: random.Rng) -> (List<Feature>, F64) {
+  var welds = List<Feature>(), at = 0.0
+  for number in 0..=plan.sections {
+    welds.push(Feature { id: "W{number}", at })
+    at += plan.lengths.first_where(given => given.0 == number)?.1
+      else section_length(plan, edit rng)
+  }
+
+  (welds, at)
 }
 
 // As a trap, new pipe corrodes in just the places where the old pipe had.
@@ -91,10 +106,7 @@ fn inspect(welds: [Feature], pits: [Pit], plan: Plan, edit rng: random.Rng) -> T
   var run = Tally { welds: [], valves: [], defects: [] }
   for weld in welds {
     distance = distance_of(odometer.reading(weld.at) + plan.jitter * rng.normal())
-
-    // New welds are never missed: without its welds, a repair looks just like the original pipe.
-    is_missed = rng.chance(plan.missed) and not weld.id.starts_with("N")
-    if not is_missed { run.welds.push(Weld { id: weld.id, distance }) }
+    if not rng.chance(plan.missed) { run.welds.push(Weld { id: weld.id, distance }) }
   }
 
   for section in plan.valves {

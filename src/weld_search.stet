@@ -1,6 +1,7 @@
 // Finds which welds of two runs are the same, by dynamic programming over the older run's welds.
 // An alignment is a chain of steps over pipe whose lengths agree, with gaps where they don't.
 import ./alignment { Match, Odometry }
+import ./edges
 import ./even_pipe
 import ./landmarks
 import ./scoring { Extent, Pattern, Scale, Scorer }
@@ -35,6 +36,11 @@ const distinctive_mean_gain = 0.5
 
 // `is_convincing` is false if the matches could be chance, or rest on the odometers alone.
 pub fn find(older: Tally, newer: Tally, odometry: Odometry) -> Outcome {
+  found = propose(older, newer, odometry)
+  Outcome { ..found, matches: edges.trimmed(older.welds, newer.welds, found.matches, odometry) }
+}
+
+fn propose(older: Tally, newer: Tally, odometry: Odometry) -> Outcome {
   found = by_pattern(Pattern.of_run(older), Pattern.of_run(newer), odometry).outcome()
 
   // In even pipe the search takes missed welds and scatter for a pattern, so that's done again.
@@ -235,11 +241,25 @@ fn Search.without_adrift(self, steps: [Step]) -> List<Step> {
   for at in 1..steps.size {
     before = steps[at - 1]
     if @scorer.keeps_length(before.to, steps[at].from, before.chain.scale) { continue }
-    if first == 0 or has_pattern(steps[first..at]) { kept.extend(steps[first..at]) }
+    if first == 0 or @is_worth_detour(kept[kept.size - 1], steps[first..at], steps[at]) {
+      kept.extend(steps[first..at])
+    }
+
     first = at
   }
 
   kept + steps[first..]
+}
+
+// A long replacement has many places to try, and some of its sections will fit the old ones by
+// chance. So they have to pay for splitting one gap into two, and for the choice of places.
+fn Search.is_worth_detour(self, before: Step, island: [Step], after: Step) -> Bool {
+  (first, last) = (island[0], island[island.size - 1])
+  detour = @scorer.gap(before.to, after.from, before.chain.scale)
+    - @scorer.gap(before.to, first.from, before.chain.scale)
+    - @scorer.gap(last.to, after.from, last.chain.scale)
+  places = first.from.older - before.to.older + after.from.older - last.to.older
+  has_pattern(island) and island.sum(step => step.gain) >= detour + F64(max(places, 1)).ln()
 }
 
 fn has_pattern(steps: [Step]) -> Bool {

@@ -1,0 +1,121 @@
+// Takes back the doubtful matches beside a replacement. New welds often fall within the allowed
+// slip of old ones, so there a stretch has to agree as closely as the rest of the line does.
+import ./alignment { Match, Odometry }
+import ./scoring { median }
+import ./tally { Weld }
+
+// This many stretches in a row have to agree at an edge, since one may do so by luck.
+const edge_size = 3
+
+// The slip at a stretch is the median of this many others.
+const slip_window = 7
+
+// Slip is taken to carry on across a replacement of this many sections.
+const short_gap = 5
+
+// A stretch may differ by this many times the line's usual difference, which is at least four
+// standard deviations.
+const leeway = 6.0
+
+// The pipe between two successive matches, and its length in each run.
+data Link { from: Match, to: Match, older: F64, newer: F64 }
+
+// `scale` is the newer odometer's metres for each of the older one's.
+fn Link.error(self, scale: F64) -> F64 { (@newer - scale * @older).abs() }
+
+fn scale_of(links: [Link]) -> F64 { median(links.map(link => link.newer / link.older)) }
+
+// A weld that's taken back is in both runs and matched in neither, so it joins the replacement.
+pub fn trimmed(older: [Weld], newer: [Weld], matches: [Match], odometry: Odometry) -> List<Match> {
+  links = original_links(older, newer, matches, odometry)
+  usual = usual_error(links) else return matches
+  line = Line { links, allowance: max(F64(odometry.tolerance), leeway * usual) }
+  var doubtful = Set<Match>(), start = 0
+  for end in 1..=links.size {
+    if end < links.size and links[end - 1].to == links[end].from { continue }
+
+    // Where both runs go on beyond the alignment, that may be a replacement too.
+    (from, to) = (links[start].from, links[end - 1].to)
+    has_edge_before = from.older > 0 and from.newer > 0
+    has_edge_after = to.older < older.size - 1 and to.newer < newer.size - 1
+    first = if has_edge_before { start + line.doubtful_count(start, end - start, 1) } else { start }
+    last = if has_edge_after { end - line.doubtful_count(end - 1, end - first, -1) } else { end }
+    for link in links[start..first] { doubtful.add(link.from) }
+    for link in links[last..end] { doubtful.add(link.to) }
+    if first == last {
+      doubtful.extend(links[start..end].flat_map(link => [link.from, link.to]))
+    }
+
+    start = end
+  }
+
+  matches.filter(pair => not doubtful.has(pair))
+}
+
+fn original_links(
+  older: [Weld],
+  newer: [Weld],
+  matches: [Match],
+  odometry: Odometry,
+) -> List<Link> {
+  var links = List<Link>()
+  for at in 1..matches.size {
+    (from, to) = (matches[at - 1], matches[at])
+    if alignment.looks_replaced(older, newer, from, to, odometry) { continue }
+    links.push(Link {
+      from,
+      to,
+      older: F64(older[to.older].distance - older[from.older].distance),
+      newer: F64(newer[to.newer].distance - newer[from.newer].distance),
+    })
+  }
+
+  links
+}
+
+// How far the runs differ on a stretch once slip is taken out, or none if there are too few to say.
+// It's a little above the median, so that a short line doesn't seem precise by luck.
+fn usual_error(links: [Link]) -> F64? {
+  var errors = List<F64>()
+  for at, link in links {
+    others = links[..at].last_items(slip_window / 2) + links[at + 1..].first_items(slip_window / 2)
+    if not others.is_empty() { errors.push(link.error(scale_of(others))) }
+  }
+
+  errors.sorted_by(error => error).get(errors.size / 2 + errors.size.isqrt())
+}
+
+type Line { links: [Link], allowance: F64 }
+
+// How many of the `size` links from `edge` to take back, going forward (1) or back (-1).
+fn Line.doubtful_count(self, edge: Int, size: Int, way: Int) -> Int {
+  outer = @beyond(edge, -way, edge_size)
+  is_near = outer.any(link => {
+    (link.from.older - @links[edge].from.older).abs() <= short_gap + 1
+  })
+
+  var count = 0, next = 0
+  while next < min(count + edge_size, size) {
+    at = edge + way * next
+    inner = @beyond(at, way, min(slip_window, size - next - 1))
+    next += 1
+    is_sound = if inner.size < edge_size {
+      @agrees(at, @beyond(at, way, slip_window)) or @agrees(at, @beyond(at, -way, slip_window))
+    } else {
+      @agrees(at, inner) or (is_near and @agrees(at, outer))
+    }
+
+    if not is_sound { count = next }
+  }
+
+  count
+}
+
+// Up to `count` links on one side of another.
+fn Line.beyond(self, at: Int, way: Int, count: Int) -> [Link] {
+  if way > 0 { @links[at + 1..].first_items(count) } else { @links[..at].last_items(count) }
+}
+
+fn Line.agrees(self, at: Int, others: [Link]) -> Bool {
+  not others.is_empty() and @links[at].error(scale_of(others)) <= @allowance
+}
