@@ -14,7 +14,7 @@ pub data Analysis {
   older: Tally,
   newer: Tally,
   alignment: Alignment,
-  is_convincing: Bool,  // false if the section lengths could have agreed by chance
+  is_convincing: Bool,  // false if the section lengths could have agreed by chance, even in part
   results: Results,
 }
 
@@ -29,5 +29,6 @@ pub fn analyze(take older: Tally, take newer: Tally, settings: Settings) -> Anal
 
   aligned = Alignment(older.welds, newer.welds, found.matches, settings.odometry, settings.repairs)
   results = comparison.compare(older.defects, newer.defects, aligned, settings.reach)
-  Analysis { older, newer, alignment: aligned, is_convincing: found.is_convincing, results }
+  is_convincing = found.is_convincing and not found.has_guess
+  Analysis { older, newer, alignment: aligned, is_convincing, results }
 }

@@ -1,5 +1,5 @@
 import ./tally { Defect, Distance, Metres, Weld }
-import ./surveys { Plan, Repair, simulate_runs }
+import ./surveys { Plan, Repair, SuddenSlip, simulate_runs }
 
 // A repair whose new welds were all missed leaves no trace, so it has to come from the records.
 fn untraced(repairs: [Repair], newer: Tally) -> List<Span> {
@@ -198,4 +198,129 @@ test "new pipe isn't matched in a long replacement, whichever of its welds are m
   repairs: List<Repair> = [Repair { at: 30, removed: 60, extra: each(0.0, 17.0) }]
   plan = Plan { sections: 120, missed: 0.03, repairs, pits: 300 }
   expect_new_pipe_apart(plan, seed: each(0..15))
+}
+
+// 100 sections of 12 m, whose odometers start together.
+fn even_with_valves() -> Plan {
+  Plan { sections: 100, spread: 0.0, short: 0.0, missed: 0.0, max_origin: 0.0, valves: [70, 95] }
+}
+
+fn analyzed(plan: Plan, seed: Int) -> Analysis {
+  (older, newer) = simulate_runs(plan, seed)
+  analyze(older, newer, Settings {})
+}
+
+test "missing different ends of a short section doesn't shift the pipe beyond a repair" {
+  ends = each((18, 19), (19, 18))
+  plan = Plan {
+    ..even_with_valves(),
+    lengths: [(18, 4.6)],
+    unseen: [(:older, ends.0), (:newer, ends.1)],
+    repairs: [Repair { at: 31, removed: 11 }],
+  }
+
+  outcome = analyzed(plan, seed: each(0..3))
+  expect_weld_for_weld(outcome)
+  expect outcome.is_convincing
+}
+
+fn slips_in(older: Size, newer: Size, metres: F64) -> List<SuddenSlip> {
+  [
+    SuddenSlip { run: :older, section: older, metres },
+    SuddenSlip { run: :newer, section: newer, metres },
+  ]
+}
+
+test "two sudden slips aren't one odd section" {
+  outcome = analyzed(Plan { ..even_with_valves(), slips: slips_in(40, 15, -1.0) }, seed: each(0..3))
+  expect_weld_for_weld(outcome)
+  expect outcome.is_convincing
+}
+
+test "pipe between two large slips isn't taken for a repair" {
+  plan = Plan {
+    ..even_with_valves(),
+    lengths: [(0, 4.6)],
+    unseen: [(:older, 1), (:newer, 0)],
+    slips: slips_in(3, 52, -1.3),
+  }
+
+  expect_weld_for_weld(analyzed(plan, seed: 0))
+}
+
+test "two sudden slips don't settle a line that has no landmark" {
+  plan = Plan {
+    ..even_with_valves(),
+    valves: [],
+    slips: slips_in(40, 15, -1.0),
+    max_origin: each(0.0, 1000.0),
+  }
+
+  outcome = analyzed(plan, seed: 0)
+  expect_weld_for_weld(outcome)
+  expect not outcome.is_convincing
+}
+
+test "even pipe that's guessed beyond a change of length gets the warning" {
+  repairs: List<Repair> = [Repair { at: 60, removed: 2, extra: 17.0 }]
+  plan = Plan { ..even_with_valves(), valves: [10, 30, 50], repairs }
+  expect_weld_for_weld(analyzed(plan, seed: 0))
+  expect not analyzed(plan, seed: 0).is_convincing
+  expect analyzed(Plan { ..plan, valves: [10, 30, 50, 90] }, seed: 0).is_convincing
+}
+
+// The original welds that are matched with another.
+fn shifted_welds(outcome: Analysis) -> Int {
+  outcome.alignment.matches.count(pair => {
+    id = outcome.newer.welds[pair.newer].id
+    id.starts_with("W") and id != outcome.older.welds[pair.older].id
+  })
+}
+
+type SectionNumber = Size where it < 60
+type SlipTenths = Int where -20 <= it <= 10
+type MissedEnds = neither | both_start | older_start | older_end
+
+test "no slips, missed welds or repair shift even pipe without a warning" (
+  seed: u16,
+  missed_percent: MissedPercent,
+  slipped: (SectionNumber, SectionNumber),
+  tenths: SlipTenths,
+  short: SectionNumber,
+  missed_ends: MissedEnds,
+  is_repaired: Bool,
+) {
+  set_time_limit(120s)
+
+  // The repair takes sections 31 to 41, so the others step over them.
+  [in_older, in_newer, odd] = [slipped.0, slipped.1, short].map(at => if at < 30 {
+    at
+  } else {
+    at + 13
+  }) else panic("three sections")
+
+  plan = Plan {
+    ..even_with_valves(),
+    valves: [76, 95],
+    missed: F64(missed_percent) / 200.0,
+    lengths: [(odd, 4.6)],
+    unseen: match missed_ends {
+      :neither => []
+      :both_start => [(:older, odd), (:newer, odd)]
+      :older_start => [(:older, odd), (:newer, odd + 1)]
+      :older_end => [(:older, odd + 1), (:newer, odd)]
+    },
+    slips: slips_in(in_older, in_newer, F64(tenths) / 10.0),
+    repairs: if is_repaired { [Repair { at: 31, removed: 11 }] } else { [] },
+  }
+
+  outcome = analyzed(plan, Int(seed))
+  expect shifted_welds(outcome) == 0 or not outcome.is_convincing
+}
+
+test "missed welds don't shift pipe that has a pattern" (seed: u16, missed_percent: MissedPercent) {
+  set_time_limit(120s)
+  outcome = analyzed(Plan { sections: 60, missed: F64(missed_percent) / 100.0 }, Int(seed))
+  expect shifted_welds(outcome) == 0
+  expect outcome.is_convincing
 }

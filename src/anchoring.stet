@@ -67,19 +67,31 @@ fn Run.saw(self, other: Landmark, shift: F64) -> Bool {
 }
 
 // The best landmark that both runs saw, or else the odometers' choice.
-fn Runs.anchor(self) -> Pair? {
-  origin = @by_odometers()
-  expected = if origin is some(pair) { @shift(pair) } else { 0.0 }
-  (landmark, support) = @best_landmark(@whole(), expected) else return origin
+fn Runs.anchor(self) -> Draft {
+  unsettled = Draft { pairs: if @origin is some(pair) { [pair] } else { [] } }
+  expected = if @origin is some(pair) { @shift(pair) } else { 0.0 }
+  sighting = @best_landmark(@whole(), expected) else return unsettled
+  if sighting.weight() >= 1.0 { return Draft { pairs: [sighting.pair] } }
 
   // Long sections alone don't overrule the odometers, if missed welds would explain them.
-  if support < 1.0 and origin is some(pair) {
+  if not sighting.may_be_slip and @origin is some(pair) {
     before = @walk(pair, -1, @whole()).last() else pair
     after = @walk(pair, 1, @whole()).last() else pair
-    if (Room { before, after }).has(landmark) { return pair }
+    if (Room { before, after }).has(sighting.pair) { return unsettled }
   }
 
-  landmark
+  // What may be two slips doesn't part runs that start and end together.
+  sides = @sides_in_line(sighting.pair, @whole())
+  if sighting.may_be_slip and sides < 2 {
+    rivals: List<Pair?> = [@origin, @starts()]
+    for rival in rivals {
+      if rival is some(pair) and @sides_in_line(pair, @whole()) == 2 {
+        return Draft { pairs: [pair], has_guess: true }
+      }
+    }
+  }
+
+  Draft { pairs: [sighting.pair], has_guess: sides == 0 }
 }
 
 // The first whole sections that the odometers put within half a section of each other.
@@ -100,11 +112,11 @@ fn Runs.by_odometers(self) -> Pair? {
 // A pair of welds beside the landmark that the most others confirm, and their total weight. To lie
 // at the `expected` shift is worth one more. A tie goes to the nearest to that, or to the shift at
 // which the room starts, since two runs often start at one place whatever their odometers say.
-fn Runs.best_landmark(self, room: Room, expected: F64) -> (Pair, F64)? {
+fn Runs.best_landmark(self, room: Room, expected: F64) -> Sighting? {
   older = @older.between(room.before.older, room.after.older)
   newer = @newer.between(room.before.newer, room.after.newer)
-  starts = @shift(@bound(room, 1) else Pair { older: 0, newer: 0 })
-  var best: (Pair, F64)? = none, best_rank = (0.0, 0, 0.0), at = 0
+  starts = @shift(@bound(room, 1) else @starts())
+  var best: Sighting? = none, best_rank = (0.0, 0, 0.0), at = 0
   while at < older.size {
     landmark = older[at]
     for other in newer {
@@ -116,9 +128,10 @@ fn Runs.best_landmark(self, room: Room, expected: F64) -> (Pair, F64)? {
       if not could_win { continue }
       pair = @beside(landmark, other, room) else continue
       support = @support(older[at..], shift)
-      rank = (support + bonus, @sides_agreeing(pair, room), -apart)
+      sighting = Sighting { pair, support, may_be_slip: @older.may_be_slip(landmark) }
+      rank = (sighting.weight() + bonus, @sides_agreeing(pair, room), -apart)
       if rank > best_rank {
-        best = (pair, support)
+        best = sighting
         best_rank = rank
       }
     }
@@ -192,8 +205,7 @@ fn Runs.lone_valves(self, a: Pair, b: Pair) -> Int {
 // changes of length.
 fn Runs.evidence(self, pairs: [Pair]) -> F64 {
   last_pair = pairs.last() else return 0.0
-  ends = Pair { older: @whole().after.older - 1, newer: @whole().after.newer - 1 }
-  is_end_to_end = pairs[0] == (Pair { older: 0, newer: 0 }) and last_pair == ends
+  is_end_to_end = pairs[0] == @starts() and last_pair == @ends()
   var evidence = -repair_doubt * F64(@open_ends(pairs).size)
   for at in 1..pairs.size {
     (from, to) = (pairs[at - 1], pairs[at])

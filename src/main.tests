@@ -208,3 +208,14 @@ test "a repair in even pipe is found" with scenarios {
     expect listed("replaced", older, newer) == (["396.000,408.000,396.000,408.000"], false)
   })
 }
+
+test "pits keep their partners though each run misread another section" with scenarios {
+  with_examples(() => {
+    valves = "V1,845,valve,,\nV2,1145,valve,,\n"
+    older =
+      even_tally(100, [], odd: [(40, 11.0)]) + valves + "P1,30,pit,6:00,20\nP2,330,pit,6:00,9\n"
+    newer = even_tally(100, [], odd: [(15, 11.0)]) + valves + "Q1,30,pit,6:00,55\n"
+    expect listed("paired", older, newer)
+      == (["P1,30.000,6:00,20.00,Q1,30.000,6:00,55.00,35.00"], false)
+  })
+}

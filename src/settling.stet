@@ -1,6 +1,6 @@
 // Aligns lines that have even pipe. It starts from what both runs saw, and carries on from there in
 // both directions, section by section.
-part anchoring, walking
+part anchoring, rivals, walking
 
 import ./alignment { Match, Odometry }
 import ./even_pipe { Line }
@@ -8,7 +8,8 @@ import ./even_pipe { Line }
 // With fewer matches in patterned pipe, the pattern may be chance.
 const min_pattern = 10
 
-pub data Outcome { matches: List<Match>, is_convincing: Bool }
+// `has_guess` says that part of the alignment may be sections out, however sure the rest is.
+pub data Outcome { matches: List<Match>, is_convincing: Bool, has_guess: Bool = false }
 
 // `trusted` are matches between the tallies, which are kept where the pipe has a pattern. `search`
 // matches the two Lines by their pattern. It's slow, and only called if something is left open.
@@ -19,7 +20,7 @@ pub fn settle(
   trusted: [Match],
   search: fn() -> Outcome,
 ) -> Outcome {
-  runs = Runs { older: Run(older), newer: Run(newer), odometry }
+  runs = Runs(older, newer, odometry)
   older_welds = older.seen_welds()
   newer_welds = newer.seen_welds()
   var anchors = runs.in_patterned_pipe(trusted.map(pair => {
@@ -34,17 +35,18 @@ pub fn settle(
     if found.is_convincing { anchors = runs.in_patterned_pipe(found.matches) }
   }
 
-  if anchors.is_empty() and runs.anchor() is some(pair) { anchors.push(pair) }
-  var pairs = runs.completed(anchors)
-  if runs.open_ends(pairs).any(room => runs.has_even_pipe(room)) {
-    pairs = runs.with_guessed_ends(pairs, search().matches)
+  var draft = if anchors.is_empty() { runs.anchor() } else { Draft { pairs: anchors } }
+  runs.complete(edit draft)
+  if runs.open_ends(draft.pairs).any(room => runs.has_even_pipe(room)) {
+    runs.guess_ends(edit draft, search().matches)
   }
 
   Outcome {
-    matches: pairs.filter_map(pair => {
+    matches: draft.pairs.filter_map(pair => {
       Match { older: try older.welds[pair.older].seen, newer: try newer.welds[pair.newer].seen }
     }),
-    is_convincing: has_pattern or runs.evidence(pairs) > 0.0,
+    is_convincing: has_pattern or runs.evidence(draft.pairs) > 0.0,
+    has_guess: draft.has_guess,
   }
 }
 
@@ -60,7 +62,23 @@ fn Room.has(self, pair: Pair) -> Bool {
   @before.older < pair.older < @after.older and @before.newer < pair.newer < @after.newer
 }
 
-type Runs { older: Run, newer: Run, odometry: Odometry }
+// The pairs so far, and whether any of them could as well have been placed another way.
+data Draft { pairs: List<Pair>, has_guess: Bool = false }
+
+// `origin` is where the odometers put the runs together.
+type Runs { older: Run, newer: Run, odometry: Odometry, origin: Pair? = none }
+
+fn Runs.new(older: Line, newer: Line, odometry: Odometry) -> Runs {
+  var runs = Runs { older: Run(older), newer: Run(newer), odometry }
+  runs.origin = runs.by_odometers()
+  runs
+}
+
+fn Runs.starts(self) -> Pair { Pair { older: 0, newer: 0 } }
+
+fn Runs.ends(self) -> Pair {
+  Pair { older: @older.line.welds.size - 1, newer: @newer.line.welds.size - 1 }
+}
 
 fn Runs.whole(self) -> Room {
   Room {
@@ -101,32 +119,48 @@ fn Runs.in_patterned_pipe(self, matches: [Match]) -> List<Pair> {
   if pairs.size >= min_pattern { pairs } else { [] }
 }
 
-// Matches all that follows from `settled`, and returns it with them, in order.
-fn Runs.completed(self, settled: [Pair]) -> List<Pair> {
-  var pairs = copy settled, rooms = @rooms(settled)
-  if settled.is_empty() { return pairs }
+// Matches all that follows from the pairs, and puts them in order.
+fn Runs.complete(self, edit draft: Draft) {
+  if draft.pairs.is_empty() { return }
+  draft.pairs.sort_by(pair => pair.older)
+  var rooms = @rooms(draft.pairs)
   while rooms.pop() is some(room) {
-    if @has_even_pipe(room) { rooms.append(@fill(room, edit pairs)) }
+    if @has_even_pipe(room) { rooms.append(@fill(room, edit draft)) }
   }
 
-  pairs.sorted_by(pair => pair.older)
+  draft.pairs.sort_by(pair => pair.older)
 }
 
-// Beyond a change of length, nothing settles even pipe without a landmark. The outermost of
-// `guesses` there is followed back to the change.
-fn Runs.with_guessed_ends(self, settled: [Pair], guesses: [Match]) -> List<Pair> {
-  var pairs = copy settled
-  for room in @open_ends(settled) {
+// Beyond a change of length, nothing settles even pipe without a landmark. So a pair is guessed at
+// the far end, and followed back to the change.
+fn Runs.guess_ends(self, edit draft: Draft, guesses: [Match]) {
+  for room in @open_ends(draft.pairs) {
+    if not @has_even_pipe(room) { continue }
+    way = if room.before == @whole().before { -1 } else { 1 }
+    if @bound(room, way) is some(known) {
+      is_confirmed = @sides_in_line(known, room) == 2
+      if (is_confirmed or @is_sudden_slip(known, way, room))
+          and @furthest_within_slip(known, way, room) is some(pair) {
+        draft.pairs.push(pair)
+        if not is_confirmed { draft.has_guess = true }
+        continue
+      }
+    }
+
+    // That the runs start or end together proves nothing, since either may have missed a weld
+    // there.
     inside = guesses.map(pair => Pair.of_match(pair)).filter(pair => room.has(pair))
-    outermost = if room.before == @whole().before { inside.first() } else { inside.last() }
-    if outermost is some(pair) and @has_even_pipe(room) { pairs.push(pair) }
+    outermost = (if way < 0 { inside.first() } else { inside.last() }) else continue
+    draft.pairs.push(outermost)
+    fits_odometers = way < 0 and @origin is some(origin) and @is_within_slip(outermost, origin)
+    if not fits_odometers { draft.has_guess = true }
   }
 
-  @completed(pairs.sorted_by(pair => pair.older))
+  @complete(edit draft)
 }
 
-// Adds matches to `pairs`, and returns the parts of the room that need another look.
-fn Runs.fill(self, room: Room, edit pairs: List<Pair>) -> List<Room> {
+// Adds matches to the draft, and returns the parts of the room that need another look.
+fn Runs.fill(self, room: Room, edit draft: Draft) -> List<Room> {
   var left = copy room
 
   // Where the lengths agree, it takes two landmarks to shift the pipe, as each run may have missed
@@ -135,22 +169,30 @@ fn Runs.fill(self, room: Room, edit pairs: List<Pair>) -> List<Room> {
     for way in [1, -1] {
       from = @bound(left, way) else continue
       walked = @walk(from, way, left)
-      left.advance(way, if is_wary { @beyond_doubt(from, walked) } else { walked[..] }, edit pairs)
+      left.advance(
+        way,
+        if is_wary { @beyond_doubt(from, walked) } else { walked[..] },
+        edit draft.pairs,
+      )
     }
 
     known = @bound(left, 1) else @bound(left, -1) else panic("a room has a matched bound")
-    if @best_landmark(left, @shift(known)) is some((pair, support)) and support >= needed {
-      pairs.push(pair)
-      return [Room { ..left, after: pair }, Room { ..left, before: pair }]
+    sighting = @best_landmark(left, @shift(known)) else continue
+    if sighting.support < needed { continue }
+    verdict = @verdict(sighting, left)
+    if verdict.is_guess { draft.has_guess = true }
+    if verdict.is_taken {
+      draft.pairs.push(sighting.pair)
+      return [Room { ..left, after: sighting.pair }, Room { ..left, before: sighting.pair }]
     }
   }
 
-  // No landmark is left, so a repair is taken to have kept the line's length if it can have.
+  // No landmark is left, so the line is taken to have kept its length if it can have.
   for way in [1, -1] {
-    while @bound(left, way) is some(from) and @past_repair(from, way, left) is some(pair) {
+    while @bound(left, way) is some(from) and @past_break(from, way, left) is some(pair) {
       skipped = if way > 0 { Room { ..left, after: pair } } else { Room { ..left, before: pair } }
-      pairs.append(@walk(pair, -way, skipped))
-      left.advance(way, [pair] + @walk(pair, way, left), edit pairs)
+      draft.pairs.append(@walk(pair, -way, skipped))
+      left.advance(way, [pair] + @walk(pair, way, left), edit draft.pairs)
     }
   }
 

@@ -1,11 +1,15 @@
 // Simulates two inspections of one pipeline. A feature has the same id in both runs, so a test
 // knows the true answer. Ids in new pipe start with N.
 import random
+import ./alignment { Run }
 import ./samples { distance_of }
 import ./tally { Defect, Depth, Tally, Weld }
 
 // `removed` sections from number `at` give way to new pipe that's longer by `extra` metres.
 pub data Repair { at: Size, removed: Size, extra: F64 = 0.0 }
+
+// One run reads an original section as longer by `metres`, and all that follows as further on.
+pub data SuddenSlip { run: Run, section: Size, metres: F64 }
 
 pub data Plan {
   sections: Size,
@@ -16,6 +20,8 @@ pub data Plan {
   max_origin: F64 = 1000.0,         // the most that an odometer reads at the first weld
   jitter: F64 = 0.01,               // the standard deviation of a weld's reading
   missed: F64 = 0.01,               // the share of welds that each run misses
+  unseen: List<(Run, Size)> = [],   // welds that a run misses besides those
+  slips: List<SuddenSlip> = [],
   repairs: List<Repair> = [],
   pits: Size = 0,
 }
@@ -35,7 +41,8 @@ pub fn simulate_runs(plan: Plan, seed: Int) -> (Tally, Tally) {
   })
 
   later_pits = pits.map(pit => aged(pit, before, plan))
-  (inspect(before, pits, plan, edit rng), inspect(after, later_pits, plan, edit rng))
+  older = inspect(:older, before, pits, plan, edit rng)
+  (older, inspect(:newer, after, later_pits, plan, edit rng))
 }
 
 // Where each weld of those runs really is, by its id, before the repairs and after them.
@@ -96,22 +103,26 @@ fn repaired(welds: [Feature], plan: Plan, edit rng: random.Rng) -> List<Feature>
 }
 
 // The odometer starts anywhere, and its slip wanders by up to 1% either way.
-fn inspect(welds: [Feature], pits: [Pit], plan: Plan, edit rng: random.Rng) -> Tally {
+fn inspect(which: Run, welds: [Feature], pits: [Pit], plan: Plan, edit rng: random.Rng) -> Tally {
   odometer = Odometer {
     origin: plan.max_origin * rng.float(),
     slip: 0.01 * rng.float() - 0.005,
     wave: 300.0 + 1000.0 * rng.float(),
+    jumps: plan.slips
+      .filter(slip => slip.run == which)
+      .map(slip => { (middle_of(welds, slip.section) + 1.0, slip.metres) }),
   }
 
   var run = Tally { welds: [], valves: [], defects: [] }
+  unseen = plan.unseen.filter(given => given.0 == which).map(given => "W{given.1}")
   for weld in welds {
     distance = distance_of(odometer.reading(weld.at) + plan.jitter * rng.normal())
-    if not rng.chance(plan.missed) { run.welds.push(Weld { id: weld.id, distance }) }
+    is_missed = rng.chance(plan.missed) or unseen.has(weld.id)
+    if not is_missed { run.welds.push(Weld { id: weld.id, distance }) }
   }
 
   for section in plan.valves {
-    at = welds.find_where(weld => weld.id == "W{section}") else panic("the valve was replaced")
-    middle = (welds[at].at + welds[at + 1].at) / 2.0
+    middle = middle_of(welds, section)
     run.valves.push(distance_of(odometer.reading(middle) + plan.jitter * rng.normal()))
   }
 
@@ -128,8 +139,17 @@ fn inspect(welds: [Feature], pits: [Pit], plan: Plan, edit rng: random.Rng) -> T
   run
 }
 
-type Odometer { origin: F64, slip: F64, wave: F64 }
+fn middle_of(welds: [Feature], section: Size) -> F64 {
+  at = welds.find_where(weld => weld.id == "W{section}") else panic("the section was replaced")
+  (welds[at].at + welds[at + 1].at) / 2.0
+}
+
+// Each of `jumps` is a place, and what's added to the readings beyond it.
+type Odometer { origin: F64, slip: F64, wave: F64, jumps: List<(F64, F64)> }
 
 fn Odometer.reading(self, at: F64) -> F64 {
-  @origin + at * (1.0 + @slip) + 0.005 * @wave * (at / @wave).sin()
+  @origin
+    + at * (1.0 + @slip)
+    + 0.005 * @wave * (at / @wave).sin()
+    + @jumps.sum(((place, metres)) => if at > place { metres } else { 0.0 })
 }

@@ -40,6 +40,17 @@ fn Runs.agrees(self, from: Pair, to: Pair) -> Bool {
     and (@shift(to) - @shift(from)).abs() < usual / 4.0
 }
 
+fn Runs.past_break(self, from: Pair, way: Int, room: Room) -> Pair? {
+  @past_older_slip(from, way, room) else @past_repair(from, way, room)
+}
+
+// In the newer run, a section that looks misread may be the cut piece with which a repair starts.
+fn Runs.past_older_slip(self, from: Pair, way: Int, room: Room) -> Pair? {
+  pair = try @resumed_at(from.older + way, from, way, room)
+  crossed = @newer.line.sections[min(from.newer, pair.newer)..max(from.newer, pair.newer)]
+  if crossed.all(section => section.kind is :whole) { pair } else { none }
+}
+
 // Where whole sections go on in line with `from`, after a repair that kept the line's length.
 fn Runs.past_repair(self, from: Pair, way: Int, room: Room) -> Pair? {
   var older = from.older + way

@@ -1,0 +1,90 @@
+// Decides whether a landmark may shift even pipe. One odd section can be the tool's own doing: a
+// sudden slip misreads a section, and a missed weld moves a short one by a whole section.
+part of settling
+
+// The most that a sudden slip is taken to change a section's length, as a share.
+const max_sudden_slip = 0.25
+
+// What a landmark loses if it stands alone and a sudden slip would explain it.
+const slip_doubt = 0.5
+
+// Two welds beside a landmark that both runs may have seen, and the weight of all that confirm it.
+data Sighting { pair: Pair, support: F64, may_be_slip: Bool }
+
+fn Sighting.weight(self) -> F64 {
+  if @may_be_slip and @support < 2.0 { @support - slip_doubt } else { @support }
+}
+
+fn Run.may_be_slip(self, landmark: Landmark) -> Bool {
+  usual = @line.sections[landmark.section].usual
+  landmark.length is some(length) and (length - usual).abs() <= max_sudden_slip * usual
+}
+
+data Verdict { is_taken: Bool, is_guess: Bool }
+
+// A landmark's rival is that the pipe goes on in line with a match that bounds the room.
+fn Runs.verdict(self, sighting: Sighting, room: Room) -> Verdict {
+  bounds = [1, -1].filter_map(way => @bound(room, way))
+  if bounds.any(bound => @is_within_slip(sighting.pair, bound)) {
+    return Verdict { is_taken: true, is_guess: false }
+  }
+
+  is_contradicted = bounds.any(bound => @sides_in_line(bound, room) == 2)
+  fits_far_side = @sides_in_line(sighting.pair, room) > 0
+  if sighting.weight() >= 1.0 {
+    is_guess = is_contradicted and not fits_far_side and sighting.weight() < 2.0
+    return Verdict { is_taken: true, is_guess }
+  }
+
+  if is_contradicted { return Verdict { is_taken: false, is_guess: false } }
+  may_keep_length = [1, -1].any(way => {
+    @bound(room, way) is some(from)
+      and (@is_sudden_slip(from, way, room) or @past_repair(from, way, room) is not none)
+  })
+
+  Verdict {
+    is_taken: fits_far_side or not may_keep_length,
+    is_guess: may_keep_length or not fits_far_side,
+  }
+}
+
+// How many of a room's two sides a pair is in line with. Where a side is open, that's the place at
+// which the runs start or end, or at which their odometers agree.
+fn Runs.sides_in_line(self, pair: Pair, room: Room) -> Int {
+  starts: List<Pair?> = if @bound(room, 1) is some(bound) { [bound] } else { [@starts(), @origin] }
+  fits_before = starts.any(start => start is some(other) and @is_within_slip(pair, other))
+  fits_after = @is_within_slip(pair, @bound(room, -1) else @ends())
+  [fits_before, fits_after].count(fits => fits)
+}
+
+// Whether sudden slips would explain the change of shift between two pairs.
+fn Runs.is_within_slip(self, a: Pair, b: Pair) -> Bool {
+  usual = @older.line.sections[min(a.older, @older.line.sections.size - 1)].usual
+  (@shift(a) - @shift(b)).abs() <= max_sudden_slip * usual
+}
+
+// Whether whole sections go on just beyond a match, as they would after one that was misread. That
+// one may be joined to the next by a missed weld.
+fn Runs.is_sudden_slip(self, from: Pair, way: Int, room: Room) -> Bool {
+  [1, 2].any(sections => @resumed_at(from.older + way * sections, from, way, room) is not none)
+}
+
+fn Runs.furthest_within_slip(self, from: Pair, way: Int, room: Room) -> Pair? {
+  var older = if way > 0 { room.after.older - 1 } else { room.before.older + 1 }
+  while older != from.older {
+    if @resumed_at(older, from, -way, room) is some(pair) { return pair }
+    older -= way
+  }
+
+  none
+}
+
+// An older weld's partner, if they're within a slip of `known` and whole sections lead on from
+// them.
+fn Runs.resumed_at(self, older: Int, known: Pair, way: Int, room: Room) -> Pair? {
+  expected = (try @older.line.welds.get(older)).at + @shift(known)
+  pair = Pair { older, newer: @newer.line.nearest(expected, weld => weld.at) }
+  is_resumed =
+    room.has(pair) and @is_within_slip(known, pair) and @leads_into_whole_sections(pair, way)
+  if is_resumed { pair } else { none }
+}
