@@ -1,6 +1,6 @@
 // Aligns lines that have even pipe. It starts from what both runs saw, and carries on from there in
 // both directions, section by section.
-part anchoring, rivals, walking
+part anchoring, cut_ends, rivals, walking
 
 import ./alignment { Match, Odometry }
 import ./even_pipe { Line }
@@ -41,11 +41,12 @@ pub fn settle(
     runs.guess_ends(edit draft, search().matches)
   }
 
+  pairs = runs.without_new_pipe(draft.pairs)
   Outcome {
-    matches: draft.pairs.filter_map(pair => {
+    matches: pairs.filter_map(pair => {
       Match { older: try older.welds[pair.older].seen, newer: try newer.welds[pair.newer].seen }
     }),
-    is_convincing: has_pattern or runs.evidence(draft.pairs) > 0.0,
+    is_convincing: has_pattern or runs.evidence(pairs) > 0.0,
     has_guess: draft.has_guess,
   }
 }

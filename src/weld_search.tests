@@ -236,3 +236,21 @@ test "a lone valve doesn't vouch for pipe beyond a repair that may have changed 
   newer = tally_of(even_line(15) + [171.0, 176.0] + rest, [18.0])
   expect find(older, newer, Odometry {}).is_convincing == is_convincing
 }
+
+test "new even pipe isn't matched because one of its end pieces is nearly whole" {
+  // The twenty sections from 240 m give way to two pieces with nineteen whole sections between.
+  near = each(11.0, 11.6, 12.4)
+  (first, last) = each((5.0, near), (near, 5.0))
+  newer = even_line(21) + even_line(20, first: 240.0 + first) + even_line(21, 468.0 + first + last)
+  older = tally_of(even_line(61), [30.0, 690.0])
+  found = find(older, tally_of(newer, [30.0, 678.0 + first + last]), Odometry {})
+  expect found.matches.map(pair => pair.older)
+    == List.filled_by(61, at => Size(at)).filter(at => at <= 20 or at >= 40)
+  expect found.matches.all(pair => pair.newer == pair.older + if pair.older < 40 { 0 } else { 1 })
+}
+
+test "a slip isn't the end of a repair that has both its pieces" {
+  newer = even_line(21) + [245.0] + even_line(10, first: 252.0) + even_line(30, first: 371.6)
+  found = find(tally_of(even_line(61), [30.0]), tally_of(newer, [30.0]), Odometry {})
+  expect found.matches.size == 61
+}

@@ -1,0 +1,56 @@
+// A repair has a piece that's cut to fit at each end. If one of them is nearly a whole section, the
+// new pipe lies almost in line with the old, and a walk goes on through it.
+part of settling
+
+// Two pieces that are further apart than this many sections aren't taken for one repair.
+const max_repair = 100
+
+// What lies between two successive pairs.
+type Crossing =
+  | plain       // whole sections that agree
+  | near_piece  // a section that's a little out in the newer run alone
+  | cut_piece   // one that's too far out for a slip
+  | other
+
+// Takes out the pairs between a cut piece and the nearly whole one that may be its other end.
+fn Runs.without_new_pipe(self, pairs: [Pair]) -> List<Pair> {
+  var kept = List<Pair>(), last: (Crossing, Size)? = none
+  for at, to in pairs {
+    crossing: Crossing = if at == 0 { :other } else { @crossing(pairs[at - 1], to) }
+    if last is some((earlier, size))
+        and (earlier, crossing) is (:cut_piece, :near_piece) | (:near_piece, :cut_piece)
+        and kept.size - size <= max_repair {
+      kept.truncate(size)
+      last = none
+
+      // The false pairs may have used welds that belong beside the cut piece.
+      room = Room { before: kept[size - 1], after: to }
+      kept.append(
+        if crossing is :cut_piece {
+          @walk(to, -1, room).reversed()
+        } else {
+          @walk(room.before, 1, room)
+        }
+      )
+    } else if crossing is not :plain {
+      last = (crossing, kept.size)
+    }
+
+    kept.push(to)
+  }
+
+  kept
+}
+
+fn Runs.crossing(self, from: Pair, to: Pair) -> Crossing {
+  older = @older.line.sections[from.older..to.older]
+  newer = @newer.line.sections[from.newer..to.newer]
+  has_valve = @newer.between(from.newer, to.newer).any(landmark => landmark.length is none)
+  if has_valve or older.any(section => section.kind is not :whole) { return :other }
+  match newer.count(section => section.kind is not :whole) {
+    0 if @next(from, 1, @whole()) == to => :plain
+    1 if newer.size == 1 and @is_within_slip(from, to) => :near_piece
+    1 => :cut_piece
+    else => :other
+  }
+}
