@@ -124,7 +124,19 @@ test "unchanged even pipe is matched weld for weld, whichever welds are missed" 
 
   outcome = analyze(older, newer, Settings {})
   expect_weld_for_weld(outcome)
+
+  // Scatter can put a short section's two readings beyond the tolerance, and then it's a repair.
+  if landmark is :short_section
+      and not Odometry {}.lengths_agree(length_of(older, ends[0]), length_of(newer, ends[0])) {
+    return
+  }
+
   expect outcome.is_convincing == (landmark is not :neither)
+}
+
+fn length_of(run: Tally, first_weld: Str) -> Metres {
+  at = run.welds.find_where(weld => weld.id == first_weld) else panic("the weld was missed")
+  run.welds[at + 1].distance - run.welds[at].distance
 }
 
 fn expect_two_repairs(line: EvenLine) {
@@ -323,4 +335,35 @@ test "missed welds don't shift pipe that has a pattern" (seed: u16, missed_perce
   outcome = analyzed(Plan { sections: 60, missed: F64(missed_percent) / 100.0 }, Int(seed))
   expect shifted_welds(outcome) == 0
   expect outcome.is_convincing
+}
+
+// Of some lines with no landmark and far-apart odometers, how many get the warning. Expects the
+// rest to have no weld out of place.
+fn warnings_on(lines: Size, sections: Size, spread: F64, jitter: F64) -> Int {
+  plan = Plan { sections, spread, jitter, short: 0.0, missed: 0.0, max_origin: 60.0 }
+  var warnings = 0
+  for seed in 0..lines {
+    outcome = analyzed(plan, seed)
+    if outcome.is_convincing { expect shifted_welds(outcome) == 0 } else { warnings += 1 }
+  }
+
+  warnings
+}
+
+// README.md gives these figures.
+test "a faint pattern is told from scatter" {
+  set_time_limit(120s)
+  (lines, sections, spread, jitter, most_warnings) = each(
+    (100, 15, 0.10, 0.015, 5),
+    (30, 30, 0.10, 0.015, 0),
+    (30, 30, 0.05, 0.01, 1),
+    (10, 100, 0.03, 0.01, 0),
+  )
+  expect warnings_on(lines, sections, spread, jitter) <= most_warnings
+}
+
+test "scatter isn't taken for a faint pattern" {
+  set_time_limit(120s)
+  (lines, sections) = each((100, 15), (30, 30))
+  expect warnings_on(lines, sections, spread: 0.0, jitter: 0.015) == lines
 }

@@ -1,6 +1,7 @@
 // Finds the pipe that was cut to one length, and takes out what the tool added to it: missed welds,
 // scatter and slip. None of those says anything about where two runs line up.
 import ./alignment { Match, Odometry }
+import ./faint_pattern { Lengths }
 import ./scoring { Pattern, median }
 import ./tally { Metres, Tally }
 
@@ -101,8 +102,11 @@ pub fn lines(older: Tally, newer: Tally, matches: [Match], odometry: Odometry) -
 
   // If nearly all of the pipe has a pattern and none of it matched, these are different lines.
   least_share = if matches.is_empty() { 0.25 } else { 0.0 }
-  older_blocks = try even_blocks(older_lengths, older_scatter, least_share)
-  newer_blocks = try even_blocks(newer_lengths, newer_scatter, least_share)
+  (in_older, in_newer) = faint_pattern.matched(older_lengths, newer_lengths, matches)
+  older_blocks =
+    try without_faint(try even_blocks(older_lengths, older_scatter, least_share), in_older)
+  newer_blocks =
+    try without_faint(try even_blocks(newer_lengths, newer_scatter, least_share), in_newer)
   var ruler = Ruler { odometry }
   (ruler.restore(older, older_blocks), ruler.restore(newer, newer_blocks))
 }
@@ -142,10 +146,22 @@ fn even_blocks(lengths: [F64], scatter: F64, least_share: F64) -> List<Section>?
 }
 
 fn judge_blocks(lengths: [F64], scatter: F64) -> List<Section> {
-  List.filled_by(lengths.size.ceil_div(block), at => {
-    first = max(at * block - margin, 0)
-    judge(lengths[first..min((at + 1) * block + margin, lengths.size)], scatter)
-  })
+  List.filled_by(lengths.size.ceil_div(block), at => judge(around_block(lengths, at), scatter))
+}
+
+fn around_block<T>(sections: [T], at: Int) -> [T] {
+  sections[max(at * block - margin, 0)..min((at + 1) * block + margin, sections.size)]
+}
+
+// Calls a block patterned if the runs agree there on what looked like scatter. On a long line a few
+// will by luck, so most have to. Returns none if no even pipe is left.
+fn without_faint(take blocks: List<Section>, matched: [Lengths?]) -> List<Section>? {
+  even = List.filled_by(blocks.size, at => at).filter(at => blocks[at].kind is :whole)
+  faint = even.filter(at => faint_pattern.is_shown_by(around_block(matched, at)))
+  if faint.size * 2 <= even.size { return blocks }
+  if faint.size == even.size { return none }
+  for at in faint { blocks[at].kind = :patterned }
+  blocks
 }
 
 // Says whether some sections are even pipe, as their kind, and what length is usual among them.
