@@ -64,6 +64,22 @@ pub spec fn Alignment.is_replaced_at(self, run: Run, distance: Distance) -> Bool
   }
 }
 
+// Whether a stretch runs from one match to the next, by both odometers.
+spec fn Stretch.lies_between(self, older: [Weld], newer: [Weld], from: Match, to: Match) -> Bool {
+  from.older < to.older < older.size
+    and from.newer < to.newer < newer.size
+    and @older.start == older[from.older].distance
+    and @older.end == older[to.older].distance
+    and @newer.start == newer[from.newer].distance
+    and @newer.end == newer[to.newer].distance
+}
+
+spec fn Stretch.has_kept_length(self, odometry: Odometry) -> Bool {
+  before = @older.end.units - @older.start.units
+  change = @newer.end.units - @newer.start.units - before
+  (change.abs() - odometry.tolerance.units) * 10_000 <= before * odometry.max_slip.units
+}
+
 // `repairs` are known from records, as readings of the newer run's odometer.
 pub fn Alignment.new(
   older: [Weld],
@@ -73,6 +89,32 @@ pub fn Alignment.new(
   repairs: [Span] = [],
 ) -> Alignment {
   require every i in 1..matches.size { matches[i - 1].precedes(matches[i]) }
+
+  claim result.matches == old matches
+  claim result.stretches.size == max(result.matches.size - 1, 0)
+  claim every at, stretch in result.stretches {
+    stretch.lies_between(older, newer, result.matches[at], result.matches[at + 1])
+  }
+
+  // Pipe is never taken for the original if its length has changed, or if each run has a weld there
+  // that the other lacks.
+  claim every at, stretch in result.stretches {
+    (from, to) = (result.matches[at], result.matches[at + 1])
+    stretch.is_replaced
+      or (stretch.has_kept_length(odometry)
+        and (to.older == from.older + 1 or to.newer == from.newer + 1))
+  }
+
+  // A section that both runs saw at the same length is the original, unless the records say not.
+  claim every at, stretch in result.stretches {
+    (from, to) = (result.matches[at], result.matches[at + 1])
+    is_one_section = to.older == from.older + 1 and to.newer == from.newer + 1
+    if stretch.is_replaced and is_one_section and stretch.has_kept_length(odometry) {
+      any repair in repairs {
+        repair.start < stretch.newer.end and stretch.newer.start < repair.end
+      }
+    }
+  }
 
   // No point of a known repair is ever taken for original pipe.
   claim every stretch in result.stretches {
@@ -143,10 +185,27 @@ pub type Place =
   | replaced
   | outside  // before the first matched weld or after the last
 
+spec fn Span.has(self, distance: Distance) -> Bool { @start <= distance <= @end }
+
+// Whether `reading` is as far along the newer span as `distance` is along the run's own, to the
+// nearest millimetre.
+spec fn Stretch.carries_over(self, run: Run, distance: Distance, reading: Metres) -> Bool {
+  span = @span(run)
+  length = span.end.units - span.start.units
+  exact = (distance.units - span.start.units) * (@newer.end.units - @newer.start.units)
+  2 * ((reading.units - @newer.start.units) * length - exact).abs() <= length
+}
+
 // Finds what lies at a reading of one run's odometer. The welds at the ends of a replaced stretch
 // are part of it.
 pub fn Alignment.locate(self, run: Run, distance: Distance) -> Place {
   claim (result is :replaced) == @is_replaced_at(run, distance)
+  claim (result is :outside) == every stretch in @stretches { not stretch.span(run).has(distance) }
+  claim if result is :original(reading) {
+    any stretch in @stretches {
+      stretch.span(run).has(distance) and stretch.carries_over(run, distance, reading)
+    }
+  }
 
   at = @stretches.partition_point(stretch => stretch.span(run).end < distance)
   prove every i in 0..at { @stretches[i].span(run).end < distance }
