@@ -95,13 +95,16 @@ test "crowded defects each appear once, and no possible pair is left over" (
   expect (results.paired.map(pair => pair.newer) + left_newer).sorted()
     == List.filled_by(newer.size, at => at)
 
-  for pair in results.paired { expect could_be_one(older[pair.older], newer[pair.newer]) }
+  for pair in results.paired {
+    expect are_within_reach(older[pair.older], newer[pair.newer])
+  }
+
   for a in left_older {
-    expect not left_newer.any(b => could_be_one(older[a], newer[b]))
+    expect not left_newer.any(b => are_within_reach(older[a], newer[b]))
   }
 }
 
-fn could_be_one(older: Defect, newer: Defect) -> Bool {
+fn are_within_reach(older: Defect, newer: Defect) -> Bool {
   turn = (older.clock - newer.clock).abs()
   older.distance < 20
     and newer.distance < 120.4
