@@ -10,17 +10,37 @@ pub data Settings {
   repairs: List<Span> = [],
 }
 
-pub data Analysis {
-  older: Tally,
-  newer: Tally,
-  alignment: Alignment,
-  is_convincing: Bool,  // false if the section lengths could have agreed by chance, even in part
-  results: Results,
+pub type Analysis {
+  pub readonly older: Tally,
+  pub readonly newer: Tally,
+  pub readonly alignment: Alignment,
+  // false if the lengths could have agreed by chance, even in part
+  pub readonly is_convincing: Bool,
+  pub readonly results: Results,
 }
+  // Every defect of these tallies appears exactly once.
+  claim every at in 0..@older.defects.size { @results.times_listed(:older, at) == 1 }
+  claim every at in 0..@newer.defects.size { @results.times_listed(:newer, at) == 1 }
 
 pub data NoAlignment {}
 
 pub fn analyze(take older: Tally, take newer: Tally, settings: Settings) -> Analysis {
+  claim if succeeds { result.older == old older and result.newer == old newer }
+  claim if succeeds {
+    result.results == comparison.compare(
+      result.older.defects, result.newer.defects, result.alignment, settings.reach,
+    )
+  }
+
+  // No pair has its newer defect in a repair that the records give.
+  claim if succeeds {
+    every pair in result.results.paired {
+      every repair in settings.repairs {
+        not (repair.start < result.newer.defects[pair.newer].distance < repair.end)
+      }
+    }
+  }
+
   found = weld_search.find(older, newer, settings.odometry)
 
   // Any two lines have a few sections in common, so a weak alignment has to cover half of a run.

@@ -25,7 +25,7 @@ spec fn times_single(singles: [Single], run: Run, defect: Int) -> Int {
   singles.count(single => single.run == run and single.defect == defect)
 }
 
-spec fn Results.times_listed(self, run: Run, defect: Int) -> Int {
+pub spec fn Results.times_listed(self, run: Run, defect: Int) -> Int {
   paired = match run {
     :older => @paired.count(pair => pair.older == defect)
     :newer => @paired.count(pair => pair.newer == defect)

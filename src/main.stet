@@ -76,6 +76,16 @@ fn analyze_files(options: Options) -> Analysis {
 }
 
 fn run(options: Options) {
+  // All that's printed is the report, or the one list, for these files.
+  claim if succeeds {
+    any analyze_files(_) returned outcome {
+      io.printed() == match options.csv {
+        some(listing) => report.csv_text(outcome, listing).bytes
+        none => report.text(outcome).bytes
+      }
+    }
+  }
+
   outcome = analyze_files(options)
   if not outcome.is_convincing {
     io.print_error(

@@ -3,7 +3,7 @@ import csv
 import unicode
 import ./analysis { Analysis }
 import ./clock
-import ./comparison { Single }
+import ./comparison { Pair, Single }
 import ./tally { Defect }
 
 pub type Listing = paired | new | unmatched | replaced | welds
@@ -11,6 +11,16 @@ pub type Listing = paired | new | unmatched | replaced | welds
 type Table { header: List<Text>, rows: List<List<Text>> }
 
 fn table_of(analysis: Analysis, listing: Listing) -> Table {
+  // Each entry of a list has one row, and there are no others.
+  claim match listing {
+    :paired =>
+      is_permutation(result.rows, analysis.results.paired.map(pair => pair_cells(analysis, pair)))
+    :new => result.rows == analysis.results.new.map(single => single_cells(analysis, single))
+    :unmatched =>
+      result.rows == analysis.results.unmatched.map(single => single_cells(analysis, single))
+    :replaced | :welds => true
+  }
+
   match listing {
     :paired => paired(analysis)
     :new => singles(analysis, analysis.results.new)
@@ -25,26 +35,40 @@ fn paired(analysis: Analysis) -> Table {
   pairs = analysis.results.paired.sorted_by(pair => -pair.depth_change)
   Table {
     header: defect_header("old_") + defect_header("new_") + ["depth_change"],
-    rows: pairs.map(pair => {
-      defect_cells(analysis.older.defects[pair.older])
-        + defect_cells(analysis.newer.defects[pair.newer])
-        + ["{pair.depth_change}"]
-    }),
+    rows: pairs.map(pair => pair_cells(analysis, pair)),
   }
+}
+
+fn pair_cells(analysis: Analysis, pair: Pair) -> List<Text> {
+  claim result.size == 9
+  claim result[0] == analysis.older.defects[pair.older].id
+  claim result[4] == analysis.newer.defects[pair.newer].id
+
+  defect_cells(analysis.older.defects[pair.older])
+    + defect_cells(analysis.newer.defects[pair.newer])
+    + ["{pair.depth_change}"]
 }
 
 fn singles(analysis: Analysis, list: [Single]) -> Table {
   Table {
     header: ["run"] + defect_header("") + ["reason"],
-    rows: list.map(single => {
-      (run, defect) = match single.run {
-        :older => ("old", analysis.older.defects[single.defect])
-        :newer => ("new", analysis.newer.defects[single.defect])
-      }
-
-      ["{run}"] + defect_cells(defect) + ["{single.reason.name}"]
-    }),
+    rows: list.map(single => single_cells(analysis, single)),
   }
+}
+
+fn single_cells(analysis: Analysis, single: Single) -> List<Text> {
+  claim result.size == 6
+  claim match single.run {
+    :older => result[0] == "old" and result[1] == analysis.older.defects[single.defect].id
+    :newer => result[0] == "new" and result[1] == analysis.newer.defects[single.defect].id
+  }
+
+  (run, defect) = match single.run {
+    :older => ("old", analysis.older.defects[single.defect])
+    :newer => ("new", analysis.newer.defects[single.defect])
+  }
+
+  ["{run}"] + defect_cells(defect) + ["{single.reason.name}"]
 }
 
 fn replaced(analysis: Analysis) -> Table {
@@ -78,18 +102,33 @@ fn defect_cells(defect: Defect) -> List<Text> {
 }
 
 pub fn text(analysis: Analysis) -> Text {
-  grown = analysis.results.paired.count(pair => pair.depth_change > 0)
-  summary = "Matched welds: {analysis.alignment.matches.size} "
-    + "(the old run has {analysis.older.welds.size}, the new run {analysis.newer.welds.size})\n"
-    + "Defects that have grown: {grown}\n"
-  summary
+  // Each list of defects is printed, and the only other section is that of replaced stretches.
+  claim section.calls.size == 4
+  claim every listing: Listing {
+    listing == :welds or any section(_, table) returned part {
+      table == table_of(analysis, listing) and result.contains(part)
+    }
+  }
+
+  summary(analysis)
     + section("Paired defects", table_of(analysis, :paired))
     + section("New defects", table_of(analysis, :new))
     + section("Unmatched defects", table_of(analysis, :unmatched))
     + section("Replaced stretches", table_of(analysis, :replaced))
 }
 
+fn summary(analysis: Analysis) -> Text {
+  grown = analysis.results.paired.count(pair => pair.depth_change > 0)
+  "Matched welds: {analysis.alignment.matches.size} "
+    + "(the old run has {analysis.older.welds.size}, the new run {analysis.newer.welds.size})\n"
+    + "Defects that have grown: {grown}\n"
+}
+
 fn section(title: Str, take table: Table) -> Text {
+  claim (old table).rows.is_empty() or any unicode.format_table(rows, _) returned lines {
+    rows == [(old table).header] + (old table).rows and result.ends_with(lines)
+  }
+
   heading = "\n{title}: {table.rows.size}\n"
   if table.rows.is_empty() { return heading }
   alignments = table.header.map(name => if is_words(name) { unicode.Align.left } else { :right })
@@ -101,9 +140,23 @@ fn is_words(column: Str) -> Bool { column.ends_with("id") or column is "run" | "
 
 // The ids come from a vendor's file, so none may run as a formula in a spreadsheet.
 pub fn csv_text(analysis: Analysis, listing: Listing) -> Text {
+  // The header and then each row is written, once.
+  claim csv.Writer.write_row.calls.size == table_of(analysis, listing).rows.size + 1
+  claim before csv.Writer.write_row(_, cells) {
+    table = table_of(analysis, listing)
+    ([table.header] + table.rows).get(csv.Writer.write_row.calls.size) == cells
+  }
+
+  claim last csv.Writer.take_text returned result
+
   table = table_of(analysis, listing)
   var writer = csv.Writer.for_people(',', line_ending: :lf)
   writer.write_row(table.header)
-  for row in table.rows { writer.write_row(row) }
+  for at, row in table.rows {
+    invariant csv.Writer.write_row.calls.size == at + 1
+
+    writer.write_row(row)
+  }
+
   writer.take_text()
 }

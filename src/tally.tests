@@ -48,3 +48,27 @@ test "damaged input is read or refused, and never panics" (position: u16, byte: 
   bytes[Int(position) % bytes.size] = byte
   _ = refusal(bytes.utf8_lossy())
 }
+
+type RowKind = weld | valve | pit | unknown_type | no_depth | short_row
+
+test "every row is read, or the first bad one stops the run" (kinds: List<RowKind>) {
+  var text = copy header
+  for at, kind in kinds {
+    text.add(match kind {
+      :weld => "X,{at},weld,,\n"
+      :valve => "X,{at},valve,,\n"
+      :pit => "X,0,pit,3:00,9\n"
+      :unknown_type => "X,{at},dent,3:00,9\n"
+      :no_depth => "X,{at},pit,3:00,\n"
+      :short_row => "X,{at},pit\n"
+    })
+  }
+
+  if kinds.find_where(kind => kind is :unknown_type | :no_depth | :short_row) is some(bad) {
+    expect refusal(text).starts_with("{bad + 2}: ")
+  } else {
+    tally = parse(text)
+    expect [tally.welds.size, tally.valves.size, tally.defects.size]
+      == [RowKind.weld, :valve, :pit].map(wanted => kinds.count(kind => kind == wanted))
+  }
+}
