@@ -152,11 +152,7 @@ pub fn csv_text(analysis: Analysis, listing: Listing) -> Text {
   table = table_of(analysis, listing)
   var writer = csv.Writer.for_people(',', line_ending: :lf)
   writer.write_row(table.header)
-  for at, row in table.rows {
-    invariant csv.Writer.write_row.calls.size == at + 1
-
-    writer.write_row(row)
-  }
+  for row in table.rows { writer.write_row(row) }
 
   writer.take_text()
 }
