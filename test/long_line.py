@@ -48,7 +48,7 @@ def write_tally(path, features, slip, wave):
     with open(path, "w") as file:
         file.write("id,distance,type,clock,depth\n")
         for name, at, kind, clock, depth in features:
-            if name.startswith("W") and rng.random() < 0.005:
+            if kind == "weld" and rng.random() < 0.005:
                 continue
             reading = at * (1 + slip) + 0.004 * wave * math.sin(at / wave) + rng.gauss(0, 0.01)
             hours, minutes = divmod((clock + rng.randint(-10, 10)) % 720, 60)
