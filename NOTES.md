@@ -1,6 +1,9 @@
 # Notes
 
 ## Open questions about the spec
+- **Is one section that's a little out a sudden slip, or the end of a repair?** In even pipe it's
+  taken for a repair's end if only the newer run has it, and a lone cut piece lies within 100
+  sections with no landmark between. If it was a slip, the pits between them go unpaired.
 - **Even pipe has no landmark, and its odometers overlap by under half. Are there results?** There
   are none, by the rule below on alignments that could be chance. If the readings don't overlap at
   all, the runs are taken to cover the same pipe, with the warning.
@@ -25,16 +28,25 @@
 - The pipe between two matched welds counts as replaced if its length changed by more than
   `--length-tolerance` plus `--max-slip`, or if each run has a weld there that the other lacks. So a
   severe slip, or neighbouring welds missed by different runs, shows as a replacement.
+- Beside a replacement, and where the alignment ends though both runs go on, three stretches in a
+  row have to agree closely once the local slip is taken out. That's within `--length-tolerance`, or
+  six times the line's usual difference if that's more. Until they do, their welds go unmatched.
 - Welds that only one run has count as missed if the stretch is longer than 1.2 typical sections for
   one such weld, 2.2 for two, and so on. Otherwise it counts as replaced. The typical section is the
   median of the ten on each side in the older run.
 - Pipe is even where most of fifty sections have one length, and neighbours usually differ by no
   more than the readings' scatter explains, and by at most 15 cm. There, a length that missed welds,
-  scatter or a spell of slip would explain is no evidence of where the runs line up.
+  scatter or a spell of slip would explain is no evidence of where the runs line up. It isn't even
+  if, over most of such pipe, the runs agree on its small differences by more than luck.
 - A landmark is a valve, an odd-length section, or a change from one length of pipe to another. Both
   runs have to put it within a tenth of a section of the same place.
 - A section that's over 1.2 usual ones long may be a short one with a missed weld, so it doesn't
   overrule the odometers where missed welds would explain the difference.
+- A lone odd section within a quarter of the usual length may be a sudden slip. With no other
+  landmark, it doesn't part runs that start and end together, and there's a warning.
+- Such a section, or a lone long one, doesn't shift even pipe that's in line with the next landmark,
+  the runs' ends or the odometers' start. Failing that, it's used if it fits those itself or the line
+  can't have kept its length. There's a warning unless both are so.
 - If landmarks fit in several ways, the way that fits the most of them wins. To agree with the
   odometers counts as one more.
 - While the lengths agree, one valve doesn't shift even pipe that another landmark has settled. Two
@@ -43,8 +55,11 @@
   welds after it are in line.
 - Even pipe also gets the warning if its shared landmarks are outweighed by changes of length, by
   landmarks that only one run saw, or by repairs where the runs don't start and end together.
-- Pipe with no pattern or landmark, between two replacements that changed the line's length, is
-  counted as part of one replacement.
+- The whole line gets the warning if even pipe at either end had to be guessed, unless the odometers
+  bear the guess out at the start. That never causes a refusal.
+- Pipe between two replacements that changed the line's length is counted as part of one
+  replacement, unless it has a landmark or more pattern than chance would find there. That takes
+  about ten sections if they vary by 25 cm.
 - `--replaced` marks the whole of each stretch between matched welds that it reaches into.
 - An alignment that could be chance is used, with the warning, only if it matches over half of the
   welds of the run that has fewer. Otherwise there are no results.

@@ -350,7 +350,7 @@ fn warnings_on(lines: Size, sections: Size, spread: F64, jitter: F64) -> Int {
   warnings
 }
 
-// README.md gives these figures.
+// These limits are a little above the rates that README.md gives.
 test "a faint pattern is told from scatter" {
   set_time_limit(120s)
   (lines, sections, spread, jitter, most_warnings) = each(
