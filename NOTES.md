@@ -45,8 +45,8 @@
 - A lone odd section within a quarter of the usual length may be a sudden slip. With no other
   landmark, it doesn't part runs that start and end together, and there's a warning.
 - Such a section, or a lone long one, doesn't shift even pipe that's in line with the next landmark,
-  the runs' ends or the odometers' start. Failing that, it's used if it fits those itself or the line
-  can't have kept its length. There's a warning unless both are so.
+  the runs' ends or the odometers' start. Failing that, it's used if it fits those itself or the
+  line can't have kept its length. There's a warning unless both are so.
 - If landmarks fit in several ways, the way that fits the most of them wins. To agree with the
   odometers counts as one more.
 - While the lengths agree, one valve doesn't shift even pipe that another landmark has settled. Two
