@@ -219,3 +219,15 @@ test "pits keep their partners though each run misread another section" with sce
       == (["P1,30.000,6:00,20.00,Q1,30.000,6:00,55.00,35.00"], false)
   })
 }
+
+test "pits aren't paired in joints that were replaced one for one" with scenarios {
+  with_examples(() => {
+    // Two new joints fill the place of two old ones, so the weld between them has moved by 35 cm.
+    older = even_tally(30, []) + "V,30,valve,,\nP1,125,pit,6:00,60\n"
+    newer = even_tally(30, [], odd: [(10, 12.35), (11, 11.65)])
+      + "V,30,valve,,\n"
+      + "Q1,125.1,pit,6:00,9\n"
+    expect listed("paired", older, newer) == ([], false)
+    expect listed("replaced", older, newer) == (["120.000,144.000,120.000,144.000"], false)
+  })
+}
