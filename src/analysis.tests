@@ -212,6 +212,38 @@ test "new pipe isn't matched in a long replacement, whichever of its welds are m
   expect_new_pipe_apart(plan, seed: each(0..15))
 }
 
+type Joints = Size where 2 <= it <= 4
+
+test "no pit is paired beside a new weld that's clear of the old ones" (
+  seed: u16,
+  at: SectionNumber,
+  removed: Joints,
+  is_even: Bool,
+) {
+  set_time_limit(120s)
+  plan = Plan {
+    sections: 80,
+    spread: if is_even { 0.0 } else { 0.25 },
+    short: 0.0,
+    missed: 0.0,
+    valves: [3],
+    repairs: [Repair { at: at + 8, removed, pieces: :one_for_one }],
+    pits: 300,
+  }
+
+  (before, after) = surveys.true_positions(plan, Int(seed))
+  outcome = analyzed(plan, Int(seed))
+  welds = outcome.newer.welds
+  for number, weld in welds {
+    place = after.get(weld.id) else panic("no such weld")
+    if before.any((_, other) => (other - place).abs() < coincidence) { continue }
+    expect not outcome.results.paired.any(pair => {
+      distance = outcome.newer.defects[pair.newer].distance
+      welds[number - 1].distance < distance < welds[number + 1].distance
+    })
+  }
+}
+
 // 100 sections of 12 m, whose odometers start together.
 fn even_with_valves() -> Plan {
   Plan { sections: 100, spread: 0.0, short: 0.0, missed: 0.0, max_origin: 0.0, valves: [70, 95] }

@@ -6,7 +6,11 @@ import ./samples { distance_of }
 import ./tally { Defect, Depth, Tally, Weld }
 
 // `removed` sections from number `at` give way to new pipe that's longer by `extra` metres.
-pub data Repair { at: Size, removed: Size, extra: F64 = 0.0 }
+pub data Repair { at: Size, removed: Size, extra: F64 = 0.0, pieces: Pieces = :cut_to_fit }
+
+// New pipe starts with a short piece, or has a whole joint for each that was taken out. Those come
+// from other stock than the line's.
+pub type Pieces = cut_to_fit | one_for_one
 
 // One run reads an original section as longer by `metres`, and all that follows as further on.
 pub data SuddenSlip { run: Run, section: Size, metres: F64 }
@@ -83,19 +87,24 @@ fn section_length(plan: Plan, edit rng: random.Rng) -> F64 {
   if rng.chance(plan.short) { 3.0 + 8.0 * rng.float() } else { 12.0 + plan.spread * rng.normal() }
 }
 
-// New pipe starts with a short piece, as it does when it's cut to fit.
 fn repaired(welds: [Feature], plan: Plan, edit rng: random.Rng) -> List<Feature> {
   var after = List<Feature>(), shift = 0.0, next = 0
   for number, weld in welds {
     if number < next { continue }
     after.push(Feature { ..weld, at: weld.at + shift })
     repair = plan.repairs.first_where(repair => repair.at == number) else continue
-    var at = weld.at + shift + 2.0 + 6.0 * rng.float()
+    stock = if repair.pieces is :one_for_one { Plan { sections: 0, short: 0.0 } } else { plan }
+    (first_piece, least_last_piece) = match repair.pieces {
+      :cut_to_fit => (2.0 + 6.0 * rng.float(), 1.0)
+      :one_for_one => (section_length(stock, edit rng), 6.0)
+    }
+
+    var at = weld.at + shift + first_piece
     next = number + repair.removed
     shift += repair.extra
-    while at < welds[next].at + shift - 1.0 {
+    while at < welds[next].at + shift - least_last_piece {
       after.push(Feature { id: "N{after.size}", at })
-      at += section_length(plan, edit rng)
+      at += section_length(stock, edit rng)
     }
   }
 
