@@ -4,6 +4,8 @@
 - **Is one section that's a little out a sudden slip, or the end of a repair?** In even pipe it's
   taken for a repair's end if only the newer run has it, and a lone cut piece lies within 100
   sections with no landmark between. If it was a slip, the pits between them go unpaired.
+- **Is one weld that's out of place a repair, or a bad reading?** It's taken for a repair, and so are
+  two slips that cancel within five sections. If they weren't, the pits there go unpaired.
 - **Even pipe has no landmark, and its odometers overlap by under half. Are there results?** There
   are none, by the rule below on alignments that could be chance. If the readings don't overlap at
   all, the runs are taken to cover the same pipe, with the warning.
@@ -31,6 +33,9 @@
 - Beside a replacement, and where the alignment ends though both runs go on, three stretches in a
   row have to agree closely once the local slip is taken out. That's within `--length-tolerance`, or
   six times the line's usual difference if that's more. Until they do, their welds go unmatched.
+- A weld that's out by more than that from one of the three before it, and the same way from one of
+  the three after it, has moved. Its sections count as replaced, wherever it is, and so does the pipe
+  between two such welds that are within six sections.
 - Welds that only one run has count as missed if the stretch is longer than 1.2 typical sections for
   one such weld, 2.2 for two, and so on. Otherwise it counts as replaced. The typical section is the
   median of the ten on each side in the older run.

@@ -1,5 +1,6 @@
-// Takes back the doubtful matches beside a replacement. New welds often fall within the allowed
-// slip of old ones, so there a stretch has to agree as closely as the rest of the line does.
+// Takes back the doubtful matches in and beside a replacement. New welds often fall within the
+// allowed slip of old ones, so there a stretch has to agree as closely as the rest of the line
+// does.
 import ./alignment { Match, Odometry }
 import ./scoring { median }
 import ./tally { Weld }
@@ -10,8 +11,14 @@ const edge_size = 3
 // The slip at a stretch is the median of this many others.
 const slip_window = 7
 
+// It takes this many where some of them may be new joints.
+const wide_slip_window = 21
+
 // Slip is taken to carry on across a replacement of this many sections.
 const short_gap = 5
+
+// Two welds that have moved are in one replacement if they're within this many stretches.
+const max_between_moved = 6
 
 // A stretch may differ by this many times the line's usual difference, which is at least four
 // standard deviations.
@@ -21,47 +28,37 @@ const leeway = 6.0
 data Link { from: Match, to: Match, older: F64, newer: F64 }
 
 // `scale` is the newer odometer's metres for each of the older one's.
-fn Link.error(self, scale: F64) -> F64 { (@newer - scale * @older).abs() }
+fn Link.excess(self, scale: F64) -> F64 { @newer - scale * @older }
+
+fn Link.error(self, scale: F64) -> F64 { @excess(scale).abs() }
 
 fn scale_of(links: [Link]) -> F64 { median(links.map(link => link.newer / link.older)) }
 
 // A weld that's taken back is in both runs and matched in neither, so it joins the replacement.
 pub fn trimmed(older: [Weld], newer: [Weld], matches: [Match], odometry: Odometry) -> List<Match> {
-  links = original_links(older, newer, matches, odometry)
+  all_links = links_between(older, newer, matches)
+  links = all_links.filter(
+    link => not alignment.looks_replaced(older, newer, link.from, link.to, odometry)
+  )
   usual = usual_error(links) else return matches
   line = Line { links, allowance: max(F64(odometry.tolerance), leeway * usual) }
-  var doubtful = Set<Match>(), start = 0
-  for end in 1..=links.size {
-    if end < links.size and links[end - 1].to == links[end].from { continue }
+  var doubtful = line.doubtful_edges(older.size, newer.size)
 
-    // Where both runs go on beyond the alignment, that may be a replacement too.
-    (from, to) = (links[start].from, links[end - 1].to)
-    has_edge_before = from.older > 0 and from.newer > 0
-    has_edge_after = to.older < older.size - 1 and to.newer < newer.size - 1
-    first = if has_edge_before { start + line.doubtful_count(start, end - start, 1) } else { start }
-    last = if has_edge_after { end - line.doubtful_count(end - 1, end - first, -1) } else { end }
-    for link in links[start..first] { doubtful.add(link.from) }
-    for link in links[last..end] { doubtful.add(link.to) }
-    if first == last {
-      doubtful.extend(links[start..end].flat_map(link => [link.from, link.to]))
-    }
-
-    start = end
+  // Welds that have moved show a replacement, which has edges of its own.
+  moved = Line { ..line, links: all_links }.moved_welds()
+  if not moved.is_empty() {
+    doubtful.add_all(moved)
+    rest = links.filter(link => not doubtful.has(link.from) and not doubtful.has(link.to))
+    doubtful.add_all(Line { ..line, links: rest }.doubtful_edges(older.size, newer.size))
   }
 
   matches.filter(pair => not doubtful.has(pair))
 }
 
-fn original_links(
-  older: [Weld],
-  newer: [Weld],
-  matches: [Match],
-  odometry: Odometry,
-) -> List<Link> {
+fn links_between(older: [Weld], newer: [Weld], matches: [Match]) -> List<Link> {
   var links = List<Link>()
   for at in 1..matches.size {
     (from, to) = (matches[at - 1], matches[at])
-    if alignment.looks_replaced(older, newer, from, to, odometry) { continue }
     links.push(Link {
       from,
       to,
@@ -86,6 +83,67 @@ fn usual_error(links: [Link]) -> F64? {
 }
 
 type Line { links: [Link], allowance: F64 }
+
+// Takes the number of welds in each run.
+fn Line.doubtful_edges(self, older: Size, newer: Size) -> Set<Match> {
+  var doubtful = Set<Match>(), start = 0
+  for end in 1..=@links.size {
+    if end < @links.size and @links[end - 1].to == @links[end].from { continue }
+
+    // Where both runs go on beyond the alignment, that may be a replacement too.
+    (from, to) = (@links[start].from, @links[end - 1].to)
+    has_edge_before = from.older > 0 and from.newer > 0
+    has_edge_after = to.older < older - 1 and to.newer < newer - 1
+    first = if has_edge_before { start + @doubtful_count(start, end - start, 1) } else { start }
+    last = if has_edge_after { end - @doubtful_count(end - 1, end - first, -1) } else { end }
+    for link in @links[start..first] { doubtful.add(link.from) }
+    for link in @links[last..end] { doubtful.add(link.to) }
+    if first == last {
+      doubtful.extend(@links[start..end].flat_map(link => [link.from, link.to]))
+    }
+
+    start = end
+  }
+
+  doubtful
+}
+
+// A slip shifts every weld after it. One that's out of place the same way from a weld before it and
+// from one after it has moved, as it does when joints are replaced one for one.
+fn Line.moved_welds(self) -> Set<Match> {
+  var moved = Set<Match>(), last: Size? = none
+  for at in 1..@links.size {
+    before = @links[..at].last_items(wide_slip_window)
+    after = @links[at..].first_items(wide_slip_window)
+
+    // The slip may change at this weld, so neither side's may explain it.
+    scales = [before, after].filter(side => side.size >= edge_size).map(side => scale_of(side))
+    if scales.is_empty() { continue }
+    has_moved = [1.0, -1.0].any(sign => {
+      scales.all(scale => @is_out(at - 1, -1, sign, scale) and @is_out(at, 1, -sign, scale))
+    })
+
+    if not has_moved { continue }
+    first = if last is some(earlier) and at - earlier <= max_between_moved { earlier } else { at }
+    for link in @links[first..at + 1] { moved.add(link.from) }
+    last = at
+  }
+
+  moved
+}
+
+// Whether the first one, two or three links from `first`, going forward (1) or back (-1), are
+// together too long in the newer run, or too short if `sign` is negative.
+fn Line.is_out(self, first: Int, way: Int, sign: F64, scale: F64) -> Bool {
+  var total = 0.0
+  for step in 0..edge_size {
+    link = @links.get(first + way * step) else break
+    total += sign * link.excess(scale)
+    if total > @allowance { return true }
+  }
+
+  false
+}
 
 // How many of the `size` links from `edge` to take back, going forward (1) or back (-1).
 fn Line.doubtful_count(self, edge: Int, size: Int, way: Int) -> Int {

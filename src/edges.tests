@@ -53,3 +53,11 @@ test "a spell of slip may carry on across a short replacement" {
   spell = List.filled_by(8, at => (at + 7, 0.2))
   expect taken_back(spell, gap: (11, 13)) == []
 }
+
+test "a weld that's out of place from both sides has moved" {
+  error = each(-0.3, 0.3)
+  expect taken_back([(14, error), (15, -error)], gap: (0, 0)) == [15]
+  expect taken_back([(14, error), (17, -error)], gap: (0, 0)) == [15, 16, 17]
+  expect taken_back([(14, error), (15, error)], gap: (0, 0)) == []
+  expect taken_back([(10, error), (20, -error)], gap: (0, 0)) == []
+}
