@@ -231,3 +231,12 @@ test "pits aren't paired in joints that were replaced one for one" with scenario
     expect listed("replaced", older, newer) == (["120.000,144.000,120.000,144.000"], false)
   })
 }
+
+test "even pipe gets the warning if a repair may have let in a whole section" with scenarios {
+  with_examples(() => {
+    // Section 20 gives way to 5 m, 12 m and 7 m, and no landmark lies beyond.
+    valves = "V1,30,valve,,\nV2,114,valve,,\n"
+    newer = even_tally(42, [], odd: [(20, 5.0), (22, 7.0)]) + valves
+    expect listed("paired", even_tally(40, []) + valves, newer) == ([], true)
+  })
+}
