@@ -362,6 +362,38 @@ test "no slips, missed welds or repair shift even pipe without a warning" (
   expect shifted_welds(outcome) == 0 or not outcome.is_convincing
 }
 
+type ExtraSections = Int where -2 <= it <= 2
+
+test "no repairs shift even pipe without a warning, whatever they do to its length" (
+  seed: u16,
+  first_extra: ExtraSections,
+  second_extra: ExtraSections,
+  has_valves_before: Bool,
+  has_valves_after: Bool,
+) {
+  set_time_limit(120s)
+
+  // Nothing shows changes that cancel.
+  if first_extra != 0 and first_extra + second_extra == 0 { return }
+  before: List<Size> = if has_valves_before { [2, 9, 13, 22] } else { [] }
+  after: List<Size> = if has_valves_after { [75, 80, 91, 97] } else { [] }
+  plan = Plan {
+    ..even_with_valves(),
+    valves: before + after,
+    repairs: [
+      Repair { at: 30, removed: 4, extra: 12.0 * F64(first_extra) },
+      Repair { at: 60, removed: 4, extra: 12.0 * F64(second_extra) },
+    ],
+  }
+
+  outcome = analyzed(plan, Int(seed))
+  expect shifted_welds(outcome) == 0 or not outcome.is_convincing
+  if first_extra == 0 and second_extra == 0 {
+    expect_weld_for_weld(outcome)
+    expect outcome.is_convincing == (has_valves_before or has_valves_after)
+  }
+}
+
 test "missed welds don't shift pipe that has a pattern" (seed: u16, missed_percent: MissedPercent) {
   set_time_limit(120s)
   outcome = analyzed(Plan { sections: 60, missed: F64(missed_percent) / 100.0 }, Int(seed))
