@@ -191,6 +191,9 @@ fn Runs.fill(self, room: Room, edit draft: Draft) -> List<Room> {
   // No landmark is left, so the line is taken to have kept its length if it can have.
   for way in [1, -1] {
     while @bound(left, way) is some(from) and @past_break(from, way, left) is some(pair) {
+      // Several sections may hide whole ones that were let in, unless the far side is in line too.
+      is_one_section = pair == (Pair { older: from.older + way, newer: from.newer + way })
+      if not is_one_section and @sides_in_line(pair, left) < 2 { draft.has_guess = true }
       skipped = if way > 0 { Room { ..left, after: pair } } else { Room { ..left, before: pair } }
       draft.pairs.append(@walk(pair, -way, skipped))
       left.advance(way, [pair] + @walk(pair, way, left), edit draft.pairs)
