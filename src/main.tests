@@ -240,3 +240,13 @@ test "even pipe gets the warning if a repair may have let in a whole section" wi
     expect listed("paired", even_tally(40, []) + valves, newer) == ([], true)
   })
 }
+
+test "even pipe isn't refused because a repair starts with a very short piece" with scenarios {
+  with_examples(() => {
+    // Four sections give way to new pipe that's 5 m longer.
+    older = even_tally(100, []) + "V,30,valve,,\nP1,1000,pit,6:00,20\n"
+    newer = even_tally(102, [], odd: [(40, 2.7), (45, 2.3)]) + "V,30,valve,,\nQ1,1005,pit,6:00,55\n"
+    expect listed("paired", older, newer)
+      == (["P1,1000.000,6:00,20.00,Q1,1005.000,6:00,55.00,35.00"], true)
+  })
+}
