@@ -313,6 +313,19 @@ test "even pipe that's guessed beyond a change of length gets the warning" {
   expect analyzed(Plan { ..plan, valves: [10, 30, 50, 90] }, seed: 0).is_convincing
 }
 
+test "even pipe is aligned to both its ends, however a repair that changes its length is cut" {
+  set_time_limit(120s)
+  plan = Plan {
+    ..even_with_valves(),
+    valves: [each(5, 90)],
+    repairs: [Repair { at: each(25, 70), removed: 4, extra: each(-7.0, 5.0, 20.0) }],
+  }
+
+  // A guess may be a few sections out.
+  matches = analyzed(plan, seed: each(0..12)).alignment.matches
+  expect matches[0].older <= 5 and matches[matches.size - 1].older >= 95
+}
+
 // The original welds that are matched with another.
 fn shifted_welds(outcome: Analysis) -> Int {
   outcome.alignment.matches.count(pair => {
