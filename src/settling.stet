@@ -138,19 +138,22 @@ fn Runs.guess_ends(self, edit draft: Draft, guesses: [Match]) {
   for room in @open_ends(draft.pairs) {
     if not @has_even_pipe(room) { continue }
     way = if room.before == @whole().before { -1 } else { 1 }
+    var left = copy room
     if @bound(room, way) is some(known) {
       is_confirmed = @sides_in_line(known, room) == 2
       if (is_confirmed or @is_sudden_slip(known, way, room))
           and @furthest_within_slip(known, way, room) is some(pair) {
-        draft.pairs.push(pair)
-        if not is_confirmed { draft.has_guess = true }
-        continue
+        left.advance(way, [pair], edit draft.pairs)
+        if is_confirmed { continue }
+
+        // It may have been a repair's first piece, so there may be more pipe beyond.
+        draft.has_guess = true
       }
     }
 
     // That the runs start or end together proves nothing, since either may have missed a weld
     // there.
-    inside = guesses.map(pair => Pair.of_match(pair)).filter(pair => room.has(pair))
+    inside = guesses.map(pair => Pair.of_match(pair)).filter(pair => left.has(pair))
     outermost = (if way < 0 { inside.first() } else { inside.last() }) else continue
     draft.pairs.push(outermost)
     fits_odometers = way < 0 and @origin is some(origin) and @is_within_slip(outermost, origin)
