@@ -250,3 +250,14 @@ test "even pipe isn't refused because a repair starts with a very short piece" w
       == (["P1,1000.000,6:00,20.00,Q1,1005.000,6:00,55.00,35.00"], true)
   })
 }
+
+test "new even pipe isn't paired because the old pipe had a short section" with scenarios {
+  with_examples(() => {
+    // Sections 20 to 40 are new. Beyond the old short one, their welds are 30 cm from the old ones.
+    valves = "V1,30,valve,,\nV2,690,valve,,\n"
+    older = even_tally(60, [], odd: [(25, 4.3)]) + valves + "P1,400,pit,6:00,60\n"
+    newer = even_tally(60, [], odd: [(20, 4.0), (40, 12.3)]) + valves + "Q1,399.9,pit,6:00,9\n"
+    expect listed("paired", older, newer) == ([], false)
+    expect listed("replaced", older, newer) == (["240.000,484.300,240.000,484.300"], false)
+  })
+}
