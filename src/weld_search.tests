@@ -254,3 +254,18 @@ test "a slip isn't the end of a repair that has both its pieces" {
   found = find(tally_of(even_line(61), [30.0]), tally_of(newer, [30.0]), Odometry {})
   expect found.matches.size == 61
 }
+
+test "new even pipe isn't matched, wherever the old pipe had a short section" {
+  set_time_limit(120s)
+
+  // Sections 20 to 40 give way to two pieces with nineteen whole sections between.
+  short = each(20..=40)
+  older = even_line(short + 1) + even_line(60 - short, first: 12.0 * F64(short) + 4.5)
+  near = each(11.6, 12.4)
+  first = each(16.5 - near, near)
+  newer = older[..21] + even_line(20, first: 240.0 + first) + older[41..]
+  found = find(tally_of(older, [30.0, 690.0]), tally_of(newer, [30.0, 690.0]), Odometry {})
+  expect found.matches.map(pair => pair.older)
+    == List.filled_by(61, at => Size(at)).filter(at => at <= 20 or at >= 41)
+  expect found.matches.all(pair => pair.newer == pair.older)
+}
