@@ -46,10 +46,15 @@ fn Runs.crossing(self, from: Pair, to: Pair) -> Crossing {
   older = @older.line.sections[from.older..to.older]
   newer = @newer.line.sections[from.newer..to.newer]
   has_valve = @newer.between(from.newer, to.newer).any(landmark => landmark.length is none)
-  if has_valve or older.any(section => section.kind is not :whole) { return :other }
+  was_whole = older.all(section => section.kind is :whole)
+  agrees = @next(from, 1, @whole()) == to
+
+  // An odd section in the older run is a landmark if the runs agree, and may else have been cut
+  // out.
+  if has_valve or (agrees and not was_whole) { return :other }
   match newer.count(section => section.kind is not :whole) {
-    0 if @next(from, 1, @whole()) == to => :plain
-    1 if newer.size == 1 and @is_within_slip(from, to) => :near_piece
+    0 if agrees => :plain
+    1 if was_whole and newer.size == 1 and @is_within_slip(from, to) => :near_piece
     1 => :cut_piece
     else => :other
   }
