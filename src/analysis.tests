@@ -38,6 +38,15 @@ test "different pipelines aren't aligned" {
   ) fails NoAlignment {}
 }
 
+fn passes_for_one_line(older: Tally, newer: Tally) -> Bool {
+  analyze(older, newer, Settings {}).is_convincing catch NoAlignment(_) { false }
+}
+
+test "valves at both ends don't make two pipelines one" {
+  plan = Plan { sections: 100, valves: [1, 98] }
+  expect not passes_for_one_line(simulate_runs(plan, 3).0, simulate_runs(plan, 103).1)
+}
+
 fn tally_from(welds: [Distance], defects: [Defect]) -> Tally {
   Tally {
     welds: Set.of(welds).keys().sorted().map(distance => Weld { id: "", distance }),
