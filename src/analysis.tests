@@ -47,6 +47,14 @@ test "valves at both ends don't make two pipelines one" {
   expect not passes_for_one_line(simulate_runs(plan, 3).0, simulate_runs(plan, 103).1)
 }
 
+test "different pipelines never pass for one, wherever both have valves" {
+  set_time_limit(120s)
+  valves: List<Size> = each([1, 98], [30, 70], [5, 40, 90])
+  plan = Plan { sections: 100, valves }
+  seed = each(0..25)
+  expect not passes_for_one_line(simulate_runs(plan, seed).0, simulate_runs(plan, seed + 100).1)
+}
+
 fn tally_from(welds: [Distance], defects: [Defect]) -> Tally {
   Tally {
     welds: Set.of(welds).keys().sorted().map(distance => Weld { id: "", distance }),
