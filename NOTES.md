@@ -68,6 +68,8 @@
 - `--replaced` marks the whole of each stretch between matched welds that it reaches into.
 - An alignment that could be chance is used, with the warning, only if it matches over half of the
   welds of the run that has fewer. Otherwise there are no results.
+- There's a warning too if no more than half of the welds are matched in the pipe that both runs went
+  through. So a line that's mostly been replaced gets it.
 - Among rival pits, the pairs with the least total squared separation win. Depth plays no part, so
   that a small change is never favoured.
 - Any increase in depth counts as growth. The tools' sizing error isn't taken off.

@@ -1,5 +1,5 @@
 // Aligns two tallies and compares their defects.
-import ./alignment { Alignment, Odometry, Span }
+import ./alignment { Alignment, Match, Odometry, Span }
 import ./comparison { Reach, Results }
 import ./tally { Tally }
 import ./weld_search
@@ -49,6 +49,18 @@ pub fn analyze(take older: Tally, take newer: Tally, settings: Settings) -> Anal
 
   aligned = Alignment(older.welds, newer.welds, found.matches, settings.odometry, settings.repairs)
   results = comparison.compare(older.defects, newer.defects, aligned, settings.reach)
-  is_convincing = found.is_convincing and not found.has_guess
+
+  // Two lines may have valves in the same places, and then the pipe between passes for replaced.
+  matches_most = found.matches.size * 2 > shared_welds(older, newer, found.matches)
+  is_convincing = found.is_convincing and matches_most and not found.has_guess
   Analysis { older, newer, alignment: aligned, is_convincing, results }
+}
+
+// How many welds lie in the pipe that both runs went through, by the run that has fewer there.
+fn shared_welds(older: Tally, newer: Tally, matches: [Match]) -> Int {
+  first = matches.first() else return 0
+  last = matches[matches.size - 1]
+  min(first.older, first.newer)
+    + min(last.older - first.older, last.newer - first.newer)
+    + min(older.welds.size - last.older, newer.welds.size - last.newer)
 }
