@@ -55,6 +55,11 @@ test "different pipelines never pass for one, wherever both have valves" {
   expect not passes_for_one_line(simulate_runs(plan, seed).0, simulate_runs(plan, seed + 100).1)
 }
 
+test "a run in the other direction isn't aligned by the valve near its end" {
+  (older, newer) = simulate_runs(Plan { sections: 100, valves: [5] }, seed: 1)
+  expect not passes_for_one_line(older, surveys.reversed(newer))
+}
+
 fn tally_from(welds: [Distance], defects: [Defect]) -> Tally {
   Tally {
     welds: Set.of(welds).keys().sorted().map(distance => Weld { id: "", distance }),

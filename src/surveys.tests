@@ -3,7 +3,7 @@
 import random
 import ./alignment { Run }
 import ./samples { distance_of }
-import ./tally { Defect, Depth, Tally, Weld }
+import ./tally { Defect, Depth, Distance, Tally, Weld }
 
 // `removed` sections from number `at` give way to new pipe that's longer by `extra` metres.
 pub data Repair { at: Size, removed: Size, extra: F64 = 0.0, pieces: Pieces = :cut_to_fit }
@@ -161,4 +161,13 @@ fn Odometer.reading(self, at: F64) -> F64 {
     + at * (1.0 + @slip)
     + 0.005 * @wave * (at / @wave).sin()
     + @jumps.sum(((place, metres)) => if at > place { metres } else { 0.0 })
+}
+
+// The same features, as a tool that went the other way would list them.
+pub fn reversed(run: Tally) -> Tally {
+  Tally {
+    welds: run.welds.reversed().map(weld => Weld { ..weld, distance: -weld.distance }),
+    valves: run.valves.reversed().map(at => Distance(-at)),
+    defects: run.defects.reversed().map(defect => Defect { ..defect, distance: -defect.distance }),
+  }
 }
