@@ -60,6 +60,16 @@ test "a run in the other direction isn't aligned by the valve near its end" {
   expect not passes_for_one_line(older, surveys.reversed(newer))
 }
 
+test "a line with a pattern is refused if one run went the other way" (
+  seed: u16,
+  valves: (SectionNumber, SectionNumber),
+) {
+  set_time_limit(120s)
+  (older, newer) =
+    simulate_runs(Plan { sections: 60, valves: [valves.0, valves.1].sorted() }, Int(seed))
+  expect analyze(older, surveys.reversed(newer), Settings {}) fails NoAlignment {}
+}
+
 fn tally_from(welds: [Distance], defects: [Defect]) -> Tally {
   Tally {
     welds: Set.of(welds).keys().sorted().map(distance => Weld { id: "", distance }),
