@@ -24,7 +24,8 @@
 8. Which welds a tool happened to miss doesn't shift the alignment of unchanged pipe.
 
 ## Other rules
-- Both runs go in the same direction. They may start and end at different places.
+- Both runs go in the same direction. They may start and end at different places. They're refused if
+  a pattern fits clearly better with one of them reversed, over at least ten welds and half a run.
 - Replacement is inferred from the welds. Where they fit both a repair and a missed weld, the
   stretch counts as replaced, since a false pair hides more than a missing one.
 - The pipe between two matched welds counts as replaced if its length changed by more than

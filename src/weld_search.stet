@@ -6,7 +6,7 @@ import ./even_pipe
 import ./landmarks
 import ./scoring { Extent, Pattern, Scale, Scorer }
 import ./settling { Outcome }
-import ./tally { Tally }
+import ./tally { Metres, Tally, Weld }
 
 // A tool's precision isn't known, so the search tries each of these and keeps the best score. For
 // 12 m sections they run from 2 cm to 32 cm.
@@ -29,6 +29,12 @@ const entry_budget = 100_000
 // With this score, the lengths are some 150 times likelier to be the same pipe than chance.
 const convincing_score = 5.0
 
+// With fewer matches, a run may fit better the wrong way round by chance.
+const min_clear_matches = 10
+
+// This is more than a few valves and odd sections that match themselves would give.
+const certain_score = 200.0
+
 // Steps have a pattern if one of them gains this much, as an odd length or a valve does, or if
 // they do well on average.
 const distinctive_gain = 3.0
@@ -41,7 +47,12 @@ pub fn find(older: Tally, newer: Tally, odometry: Odometry) -> Outcome {
 }
 
 fn propose(older: Tally, newer: Tally, odometry: Odometry) -> Outcome {
-  found = by_pattern(Pattern.of_run(older), Pattern.of_run(newer), odometry).outcome()
+  forward = by_pattern(Pattern.of_run(older), Pattern.of_run(newer), odometry)
+  if fits_better_reversed(older, newer, forward, odometry) {
+    return Outcome { matches: [], is_convincing: false }
+  }
+
+  found = forward.outcome()
 
   // In even pipe the search takes missed welds and scatter for a pattern, so that's done again.
   trusted: [Match] = if found.is_convincing { found.matches } else { [] }
@@ -55,6 +66,33 @@ data Found {
   matches: List<Match>,
   has_pattern: Bool,    // something besides the odometers speaks for these matches
   is_convincing: Bool,  // and it's too much to be chance
+  evidence: F64 = 0.0,  // their score, without the steps' bonus
+}
+
+// Whether these matches cover over half of the shorter run, and have a pattern all along.
+fn Found.is_clear(self, older: Tally, newer: Tally) -> Bool {
+  @matches.size >= min_clear_matches
+    and @matches.size * 2 > min(older.welds.size, newer.welds.size)
+    and @evidence >= max(distinctive_mean_gain * F64(@matches.size), convincing_score)
+}
+
+// If one run went the other way, a valve or an odd section still matches itself, and whatever fits
+// by chance on one side of it fits again on the other. So that way is tried too, by lengths alone.
+fn fits_better_reversed(older: Tally, newer: Tally, forward: Found, odometry: Odometry) -> Bool {
+  if forward.is_clear(older, newer) and forward.evidence >= certain_score { return false }
+  welds = newer.welds.reversed().map(weld => Weld { ..weld, distance: -weld.distance })
+  reversed = Tally { welds, valves: [], defects: [] }
+  backward = find_assuming(
+    :unknown,
+    Pattern(older.welds.map(weld => Metres(weld.distance)), []),
+    Pattern.of_run(reversed),
+    odometry,
+  )
+
+  // Slip and missed welds can make even pipe fit better either way.
+  backward.is_clear(older, newer)
+    and backward.evidence >= forward.evidence + convincing_score
+    and even_pipe.lines(older, reversed, backward.matches, odometry) is none
 }
 
 fn Found.outcome(self) -> Outcome { Outcome { matches: @matches, is_convincing: @is_convincing } }
@@ -93,10 +131,12 @@ fn find_assuming(extent: Extent, older: Pattern, newer: Pattern, odometry: Odome
     (last_step, score) = search.best_ending else continue
     if score > best_score {
       steps = search.steps_up_to(last_step)
+      evidence = score - step_bonus * F64(steps.size)
       best = Found {
         matches: matches_of(search.without_adrift(steps)),
         has_pattern: has_pattern(steps),
-        is_convincing: score - step_bonus * F64(steps.size) >= convincing_score,
+        is_convincing: evidence >= convincing_score,
+        evidence,
       }
 
       best_score = score
