@@ -269,3 +269,11 @@ test "new even pipe isn't matched, wherever the old pipe had a short section" {
     == List.filled_by(61, at => Size(at)).filter(at => at <= 20 or at >= 41)
   expect found.matches.all(pair => pair.newer == pair.older)
 }
+
+test "finds the pipe beyond a reroute near the end of a very long line" {
+  set_time_limit(120s)
+  repairs: List<Repair> = [Repair { at: 59_930, removed: 3, extra: 500.0 }]
+  (older, newer) = simulate_runs(Plan { sections: 60_000, missed: 0.0, repairs }, seed: 0)
+  found = find(older, newer, Odometry {})
+  expect found.matches.count(pair => pair.older >= 59_933) == 68
+}
