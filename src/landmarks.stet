@@ -7,19 +7,24 @@ import ./scoring { Pattern }
 const window = 14
 
 // Each probe is compared with the whole of the other run, so long runs get fewer of them.
-const comparisons = 50_000_000
-const min_probes = 200
+pub data Budget { comparisons: Size = 50_000_000, min_probes: Size = 200 }
 
 // Less than a tally's last digit, and more than a float's rounding.
 const tie = 0.0001
 
 // Returns them in the older run's order. `max_slip` is a share of a length.
-pub fn find(older: Pattern, newer: Pattern, max_slip: F64) -> List<Match> {
+pub fn find(
+  older: Pattern,
+  newer: Pattern,
+  max_slip: F64,
+  budget: Budget = Budget {},
+) -> List<Match> {
   // Probes come from the shorter run, which may cover only a small part of the other.
   if older.welds.size <= newer.welds.size {
-    confirmed_probes(older, newer, max_slip).map(((from, at)) => Match { older: from, newer: at })
+    confirmed_probes(older, newer, max_slip, budget)
+      .map(((from, at)) => Match { older: from, newer: at })
   } else {
-    confirmed_probes(newer, older, max_slip)
+    confirmed_probes(newer, older, max_slip, budget)
       .map(((from, at)) => Match { older: at, newer: from })
       .sorted_by(landmark => landmark.older)
   }
@@ -27,10 +32,16 @@ pub fn find(older: Pattern, newer: Pattern, max_slip: F64) -> List<Match> {
 
 // Every probe fits best somewhere, so one counts only if the next or the one before is as far from
 // it in both runs.
-fn confirmed_probes(short: Pattern, long: Pattern, max_slip: F64) -> List<(Size, Size)> {
+fn confirmed_probes(
+  short: Pattern,
+  long: Pattern,
+  max_slip: F64,
+  budget: Budget,
+) -> List<(Size, Size)> {
   var fits = List<(Size, Size)>(), from = 0
   if short.welds.size <= window { return fits }
-  stride = max(window, short.welds.size / max(min_probes, comparisons / long.welds.size))
+  stride =
+    max(window, short.welds.size / max(budget.min_probes, budget.comparisons / long.welds.size))
   while from + window < short.welds.size {
     if best_fit(short.welds[from..from + window + 1], long.welds, max_slip) is some(at) {
       fits.push((from, at))
