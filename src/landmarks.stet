@@ -21,29 +21,57 @@ pub fn find(
 ) -> List<Match> {
   // Probes come from the shorter run, which may cover only a small part of the other.
   if older.welds.size <= newer.welds.size {
-    confirmed_probes(older, newer, max_slip, budget)
+    shared_places(older.welds, newer.welds, max_slip, budget)
       .map(((from, at)) => Match { older: from, newer: at })
   } else {
-    confirmed_probes(newer, older, max_slip, budget)
+    shared_places(newer.welds, older.welds, max_slip, budget)
       .map(((from, at)) => Match { older: at, newer: from })
       .sorted_by(landmark => landmark.older)
   }
 }
 
+// Few probes may step over the pipe beside a reroute. So each part between two that fit is probed
+// again, which is cheap since it's only compared with the same part of the other run.
+fn shared_places(short: [F64], long: [F64], max_slip: F64, budget: Budget) -> List<(Size, Size)> {
+  coarse = confirmed_probes(short, long, max_slip, budget)
+  if coarse.is_empty() or budget.stride(short.size, long.size) == window { return coarse }
+  var places = Set.of(coarse), start: (Size, Size) = (0, 0)
+  for end in coarse + [(short.size, long.size)] {
+    if start.1 < end.1 {
+      for (from, at) in confirmed_probes(
+        short[start.0..end.0],
+        long[start.1..end.1],
+        max_slip,
+        budget,
+      ) {
+        places.add((start.0 + from, start.1 + at))
+      }
+    }
+
+    start = end
+  }
+
+  places.keys().sorted()
+}
+
+// The sections from one probe to the next, given the number of welds in each run.
+fn Budget.stride(self, short: Size, long: Size) -> Int {
+  max(window, short / max(@min_probes, @comparisons / long))
+}
+
 // Every probe fits best somewhere, so one counts only if the next or the one before is as far from
 // it in both runs.
 fn confirmed_probes(
-  short: Pattern,
-  long: Pattern,
+  short: [F64],
+  long: [F64],
   max_slip: F64,
   budget: Budget,
 ) -> List<(Size, Size)> {
   var fits = List<(Size, Size)>(), from = 0
-  if short.welds.size <= window { return fits }
-  stride =
-    max(window, short.welds.size / max(budget.min_probes, budget.comparisons / long.welds.size))
-  while from + window < short.welds.size {
-    if best_fit(short.welds[from..from + window + 1], long.welds, max_slip) is some(at) {
+  if min(short.size, long.size) <= window { return fits }
+  stride = budget.stride(short.size, long.size)
+  while from + window < short.size {
+    if best_fit(short[from..from + window + 1], long, max_slip) is some(at) {
       fits.push((from, at))
     }
 
@@ -53,8 +81,8 @@ fn confirmed_probes(
   var confirmed = List<(Size, Size)>()
   for at, fit in fits {
     for earlier in fits[..at].last_items(4) {
-      apart = short.length(earlier.0, fit.0)
-      if (long.length(earlier.1, fit.1) - apart).abs() <= max_slip * apart {
+      apart = short[fit.0] - short[earlier.0]
+      if (long[fit.1] - long[earlier.1] - apart).abs() <= max_slip * apart {
         confirmed.push(earlier)
         confirmed.push(fit)
       }
