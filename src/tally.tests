@@ -72,3 +72,8 @@ test "every row is read, or the first bad one stops the run" (kinds: List<RowKin
       == [RowKind.weld, :valve, :pit].map(wanted => kinds.count(kind => kind == wanted))
   }
 }
+
+test "ditto marks don't swallow the row between them" {
+  text = "id,distance,type,clock,depth,remark\nD1,3,pit,4:30,22,\"\nD2,5,pit,6:00,70,\"\n"
+  expect refusal(text) == "2: a quote here runs on over the next row"
+}
