@@ -77,3 +77,26 @@ test "ditto marks don't swallow the row between them" {
   text = "id,distance,type,clock,depth,remark\nD1,3,pit,4:30,22,\"\nD2,5,pit,6:00,70,\"\n"
   expect refusal(text) == "2: a quote here runs on over the next row"
 }
+
+type Column = Size where it < 4
+
+test "no two stray quotes lose a row in silence" (
+  separator: Column,
+  first: (Column, Column),
+  second: (Column, Column),
+) {
+  var rows = List.filled_by(4, at => ["D{at}", "a note", "{at}", "Pit", "3:00", "9", "a note"])
+  text_columns = [0, 1, 3, 6]
+  edit opening = rows[first.0][text_columns[first.1]]
+  opening.insert(0, "\"")
+  rows[second.0][text_columns[second.1]].add("\"")
+  lines = ["id,before,distance,type,clock,depth,after"] + rows.map(row => row.join(","))
+  text = lines.join("\n").replace(",", [",", ";", "\t", "|"][separator])
+  tally = parse(text) catch _ { return }
+  expect tally.defects.size == 4
+}
+
+test "a quoted remark may have line breaks and separators" {
+  text = "distance,type,remark\n1,valve,\"near the road,\nby a weld, or two\"\n2,valve,\"weld, pit, x\"\n"
+  expect parse(text).valves == [1, 2]
+}
