@@ -77,5 +77,6 @@
 - Distances are rounded to a millimetre, depths to 0.01% and clock positions to a minute. A distance
   has to be within a billion metres of zero.
 - Two welds at one distance are refused, and so is a defect with a blank clock or depth.
+- A quoted cell may have line breaks, but it's refused if it seems to hold a row of the tally.
 - A decimal comma is accepted only between semicolons. A file that isn't UTF-8 is read as Latin-1.
 - In CSV output, an id that a spreadsheet would run as a formula gets a leading `'`.

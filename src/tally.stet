@@ -53,6 +53,10 @@ fn read_rows(text: Str, ignored_types: [Text]) -> Tally {
   while reader.next() {
     if reader.row.all(cell => cell.is_blank()) { continue }
     row = Row { reader, has_decimal_commas: separator == ';' }
+    if reader.row.any(cell => hides_row(cell, separator, reader.row.size, ignored_types)) {
+      fail row.invalid("a quote here runs on over the next row")
+    }
+
     name = normalized(row.cell("type"))
     if ignored_types.has(name) { continue }
     kind =
@@ -67,6 +71,14 @@ fn read_rows(text: Str, ignored_types: [Text]) -> Tally {
   valves.sort()
   defects.sort_by(defect => (defect.distance, defect.clock))
   Tally { welds: in_order(welds), valves, defects }
+}
+
+// Two stray quotes in one column, such as ditto marks, make a cell of all that lies between them.
+// That has a whole row's cells, and one of them is a type.
+fn hides_row(cell: Str, separator: csv.Separator, columns: Size, ignored_types: [Text]) -> Bool {
+  if not cell.has('\n') { return false }
+  parts = cell.lines().flat_map(line => line.split(separator).map(part => normalized(part)))
+  parts.size >= columns and parts.any(part => kind_of(part) is not none or ignored_types.has(part))
 }
 
 // Takes each weld with the number of its line.
