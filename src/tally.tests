@@ -100,3 +100,7 @@ test "a quoted remark may have line breaks and separators" {
   text = "distance,type,remark\n1,valve,\"near the road,\nby a weld, or two\"\n2,valve,\"weld, pit, x\"\n"
   expect parse(text).valves == [1, 2]
 }
+
+test "other columns may share a name" {
+  expect parse("distance,unit,type,Unit,unit\n1,m,valve,mm,%\n").valves == [1]
+}
