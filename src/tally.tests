@@ -104,3 +104,27 @@ test "a quoted remark may have line breaks and separators" {
 test "other columns may share a name" {
   expect parse("distance,unit,type,Unit,unit\n1,m,valve,mm,%\n").valves == [1]
 }
+
+type Extra = unit | shouted_unit | blank | depth
+
+test "other columns change nothing, and a second of ours is refused" (
+  before: List<Extra>,
+  after: List<Extra>,
+) {
+  names = (before + after).map(extra => match extra {
+    :unit => "unit"
+    :shouted_unit => " UNIT"
+    :blank => ""
+    :depth => "Depth"
+  })
+
+  cells = names.map(_ => "7")
+  text = (names[..before.size] + [header.trim()] + names[before.size..]).join(",")
+    + "\n"
+    + (cells[..before.size] + ["D,1,pit,3:00,9"] + cells[before.size..]).join(",")
+  if names.has("Depth") {
+    expect refusal(text).starts_with("1: two columns")
+  } else {
+    expect parse(text) == parse(header + "D,1,pit,3:00,9")
+  }
+}
