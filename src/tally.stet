@@ -41,19 +41,19 @@ fn normalized(name: Str) -> Text { name.trim().lower_ascii() }
 
 fn read_rows(text: Str, ignored_types: [Text]) -> Tally {
   separator = csv.guess_separator(text)
-  var reader = csv.named_reader(text, separator)
-  reader.rename_columns(name => normalized(name))
-  for column in ["distance", "type"] {
-    if not reader.names.has(column) {
-      fail Invalid { line: 1, message: "the header has no column named {column}" }
-    }
-  }
+  var reader = csv.reader(text, separator)
+  header: List<Text> = if reader.next() { reader.row.map(name => normalized(name)) } else { [] }
+  check_header(header)
 
   var welds = List<(Weld, Int)>(), valves = List<Distance>(), defects = List<Defect>()
   while reader.next() {
     if reader.row.all(cell => cell.is_blank()) { continue }
-    row = Row { reader, has_decimal_commas: separator == ';' }
-    if reader.row.any(cell => hides_row(cell, separator, reader.row.size, ignored_types)) {
+    row = Row { reader, header, has_decimal_commas: separator == ';' }
+    if reader.row.size != header.size {
+      fail row.invalid("{csv.ErrorKind.wrong_cell_count.message()}")
+    }
+
+    if reader.row.any(cell => hides_row(cell, separator, header.size, ignored_types)) {
       fail row.invalid("a quote here runs on over the next row")
     }
 
@@ -71,6 +71,20 @@ fn read_rows(text: Str, ignored_types: [Text]) -> Tally {
   valves.sort()
   defects.sort_by(defect => (defect.distance, defect.clock))
   Tally { welds: in_order(welds), valves, defects }
+}
+
+fn check_header(header: [Text]) {
+  for column in ["distance", "type"] {
+    if not header.has(column) {
+      fail Invalid { line: 1, message: "the header has no column named {column}" }
+    }
+  }
+
+  for column in ["distance", "type", "clock", "depth", "id"] {
+    if header.count(name => name == column) > 1 {
+      fail Invalid { line: 1, message: "two columns are named {column}" }
+    }
+  }
 }
 
 // Two stray quotes in one column, such as ditto marks, make a cell of all that lies between them.
@@ -95,12 +109,14 @@ fn in_order(take welds: List<(Weld, Int)>) -> List<Weld> {
   welds.map(((weld, _)) => weld)
 }
 
-type Row { reader: read csv.Reader, has_decimal_commas: Bool }
+type Row { reader: read csv.Reader, header: [Text], has_decimal_commas: Bool }
 
 fn Row.invalid(self, message: Str) -> Invalid { Invalid { line: @reader.line, message } }
 
+fn Row.get(self, column: Str) -> Str? { @reader.row[try @header.find(column)] }
+
 fn Row.cell(self, column: Str) -> Str {
-  cell = @reader.get(column) else fail @invalid("this row needs a column named {column}")
+  cell = @get(column) else fail @invalid("this row needs a column named {column}")
   if cell.is_blank() { fail @invalid("the {column} is blank") }
   cell.trim()
 }
@@ -115,7 +131,7 @@ fn Row.misfit(self, column: Str, expected: Str) -> Invalid {
 
 // A row without an id goes by its line.
 fn Row.id(self) -> Text {
-  if @reader.get("id") is some(id) and not id.is_blank() { return id.trim() }
+  if @get("id") is some(id) and not id.is_blank() { return id.trim() }
   "line {@reader.line}"
 }
 
