@@ -261,3 +261,14 @@ test "new even pipe isn't paired because the old pipe had a short section" with 
     expect listed("replaced", older, newer) == (["240.000,484.300,240.000,484.300"], false)
   })
 }
+
+test "a byte-order mark doesn't hide the ids of a tally that isn't all UTF-8" with scenarios {
+  with_examples(() => {
+    write_file("mixed", concat(["\u{feff}", newer_example, [0xC4], ",90,pit,1:00,5\n"]))
+    expect run_command("old mixed --csv new").stdout.lines()[1..] == [
+      "new,B3,53.510,5:30,8.00,replaced_pipe",
+      "new,B4,88.000,7:45,14.00,no_counterpart",
+      "new,Ä,90.000,1:00,5.00,no_counterpart",
+    ]
+  })
+}
