@@ -51,7 +51,12 @@ fn read_tally(file: cli.File, ignored: [Text]) -> Tally {
   bytes = io.read(file.path()) catch e { fail Failure { exit_code: bad_input, message: "{e}" } }
 
   // Spreadsheets still export Latin-1, which can only matter in an id.
-  text: Text = if bytes.utf8() is some(valid) { valid } else { Text.from_latin1(bytes) }
+  text: Text = if bytes.utf8() is some(valid) {
+    valid
+  } else {
+    Text.from_latin1(bytes.strip_prefix("\u{feff}") else bytes)
+  }
+
   run = tally.parse(text, ignored) catch e {
     fail Failure { exit_code: bad_input, message: "{file}: line {e.line}: {e.message}" }
   }
