@@ -27,6 +27,13 @@ pub data NoAlignment {}
 pub fn analyze(take older: Tally, take newer: Tally, settings: Settings) -> Analysis {
   claim if succeeds { result.older == old older and result.newer == old newer }
   claim if succeeds {
+    result.alignment == Alignment(
+      result.older.welds, result.newer.welds, result.alignment.matches, settings.odometry,
+      settings.repairs,
+    )
+  }
+
+  claim if succeeds {
     result.results == comparison.compare(
       result.older.defects, result.newer.defects, result.alignment, settings.reach,
     )
