@@ -35,20 +35,15 @@ pub fn find(
 fn shared_places(short: [F64], long: [F64], max_slip: F64, budget: Budget) -> List<(Size, Size)> {
   coarse = confirmed_probes(short, long, max_slip, budget)
   if coarse.is_empty() or budget.stride(short.size, long.size) == window { return coarse }
-  var places = Set.of(coarse), start: (Size, Size) = (0, 0)
-  for end in coarse + [(short.size, long.size)] {
-    if start.1 < end.1 {
-      for (from, at) in confirmed_probes(
-        short[start.0..end.0],
-        long[start.1..end.1],
-        max_slip,
-        budget,
-      ) {
-        places.add((start.0 + from, start.1 + at))
-      }
-    }
+  var places = Set.of(coarse)
+  bounds: List<(Size, Size)> = [(0, 0)] + coarse + [(short.size, long.size)]
 
-    start = end
+  // A probe across a reroute may fit by chance, so each part reaches over one.
+  for after in 2..bounds.size {
+    (start, end) = (bounds[after - 2], bounds[after])
+    if end.1 <= start.1 { continue }
+    fine = confirmed_probes(short[start.0..end.0], long[start.1..end.1], max_slip, budget)
+    for (from, at) in fine { places.add((start.0 + from, start.1 + at)) }
   }
 
   places.keys().sorted()
