@@ -244,6 +244,10 @@ test "new pipe isn't matched in a long replacement, whichever of its welds are m
   expect_new_pipe_apart(plan, seed: each(0..15))
 }
 
+// A weld has moved if it's out by six times the line's usual difference. On these short lines that
+// may come to 17 cm, and the scatter of the weld's own readings may hide a few more.
+const clearly_moved = 0.25
+
 type Joints = Size where 2 <= it <= 4
 
 test "no pit is paired beside a new weld that's clear of the old ones" (
@@ -268,7 +272,7 @@ test "no pit is paired beside a new weld that's clear of the old ones" (
   welds = outcome.newer.welds
   for number, weld in welds {
     place = after.get(weld.id) else panic("no such weld")
-    if before.any((_, other) => (other - place).abs() < coincidence) { continue }
+    if before.any((_, other) => (other - place).abs() < clearly_moved) { continue }
     expect not outcome.results.paired.any(pair => {
       distance = outcome.newer.defects[pair.newer].distance
       welds[number - 1].distance < distance < welds[number + 1].distance
