@@ -272,3 +272,13 @@ test "a byte-order mark doesn't hide the ids of a tally that isn't all UTF-8" wi
     ]
   })
 }
+
+test "new even pipe isn't paired because both its end pieces are nearly whole" with scenarios {
+  with_examples(() => {
+    older = even_tally(60, []) + "V,30,valve,,\nP1,400,pit,6:00,60\n"
+    newer =
+      even_tally(60, [], odd: [(20, 11.7), (39, 12.3)]) + "V,30,valve,,\nQ1,399.8,pit,6:00,9\n"
+    expect listed("paired", older, newer) == ([], false)
+    expect listed("replaced", older, newer) == (["240.000,480.000,240.000,480.000"], false)
+  })
+}
