@@ -277,3 +277,15 @@ test "finds the pipe beyond a reroute near the end of a very long line" {
   found = find(older, newer, Odometry {})
   expect found.matches.count(pair => pair.older >= 59_933) == 68
 }
+
+test "new even pipe isn't matched, however long it is and however far out of step" {
+  set_time_limit(120s)
+  sections = each(2, 5, 10, 30, 100)
+  step = each(-5.0, -2.0, -1.0, -0.4, -0.25, 0.25, 0.4, 1.0, 2.0, 5.0)
+  older = even_line(sections + 41)
+  newer = older[..21] + even_line(sections - 1, first: 252.0 + step) + older[20 + sections..]
+  valves = [30.0, older[sections + 37] + 6.0]
+  found = find(tally_of(older, valves), tally_of(newer, valves), Odometry {})
+  expect found.matches.all(pair => older[pair.older] == newer[pair.newer])
+  expect found.matches.size == 42
+}
