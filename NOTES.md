@@ -58,7 +58,10 @@
 - While the lengths agree, one valve doesn't shift even pipe that another landmark has settled. Two
   do, and the change is put just before them.
 - With no landmark beyond it, a repair in even pipe is taken to have kept the line's length if the
-  welds after it are in line.
+  welds after it are in line. There's a warning unless they're also in line with the next landmark,
+  or with where the runs start or end.
+- In even pipe, two plainly odd sections that only the newer run has, and that cancel within 100
+  sections, are the ends of a repair.
 - Even pipe also gets the warning if its shared landmarks are outweighed by changes of length, by
   landmarks that only one run saw, or by repairs where the runs don't start and end together.
 - The whole line gets the warning if even pipe at either end had to be guessed, unless the odometers

@@ -12,26 +12,22 @@ type Crossing =
   | cut_piece   // one that's too far out for a slip
   | other
 
-// Takes out the pairs between a cut piece and the nearly whole one that may be its other end.
+// Takes out the pairs between a nearly whole piece and the one that may be the repair's other end.
 fn Runs.without_new_pipe(self, pairs: [Pair]) -> List<Pair> {
   var kept = List<Pair>(), last: (Crossing, Size)? = none
   for at, to in pairs {
     crossing: Crossing = if at == 0 { :other } else { @crossing(pairs[at - 1], to) }
     if last is some((earlier, size))
-        and (earlier, crossing) is (:cut_piece, :near_piece) | (:near_piece, :cut_piece)
+        and earlier is not :other
+        and @are_ends_of_repair(earlier, crossing, kept[size - 1], kept[size], to)
         and kept.size - size <= max_repair {
       kept.truncate(size)
       last = none
 
-      // The false pairs may have used welds that belong beside the cut piece.
+      // The false pairs may have used welds that belong beside a cut piece.
       room = Room { before: kept[size - 1], after: to }
-      kept.append(
-        if crossing is :cut_piece {
-          @walk(to, -1, room).reversed()
-        } else {
-          @walk(room.before, 1, room)
-        }
-      )
+      if crossing is :cut_piece { kept.append(@walk(to, -1, room).reversed()) }
+      if earlier is :cut_piece { kept.append(@walk(room.before, 1, room)) }
     } else if crossing is not :plain {
       last = (crossing, kept.size)
     }
@@ -40,6 +36,28 @@ fn Runs.without_new_pipe(self, pairs: [Pair]) -> List<Pair> {
   }
 
   kept
+}
+
+// The first piece lies between `from` and `inside`, and the second ends at `to`.
+fn Runs.are_ends_of_repair(
+  self,
+  first: Crossing,
+  second: Crossing,
+  from: Pair,
+  inside: Pair,
+  to: Pair,
+) -> Bool {
+  match (first, second) {
+    (:cut_piece, :near_piece) | (:near_piece, :cut_piece) => true
+
+    // Two slips would hardly cancel. Two rough readings may, but they're only just odd.
+    (:near_piece, :near_piece) => {
+      allowance = @older.line.sections[from.older].allowance
+      (@shift(to) - @shift(from)).abs() <= allowance
+        and (@shift(inside) - @shift(from)).abs() > 1.5 * allowance
+    }
+    else => false
+  }
 }
 
 fn Runs.crossing(self, from: Pair, to: Pair) -> Crossing {
