@@ -1,11 +1,14 @@
 # Notes
 
 ## Open questions about the spec
+- **Should two loose pairs beat one exact pair?** They do. With old pits at 5.00 and 5.28 m and new
+  ones at 4.72 and 5.00 m, both are paired 28 cm apart, as a cluster that has shifted. If the pit at
+  5.00 m is one pit, its growth is misreported.
 - **Is one section that's a little out a sudden slip, or the end of a repair?** In even pipe it's
   taken for a repair's end if only the newer run has it, and a lone cut piece lies within 100
   sections with no landmark between. If it was a slip, the pits between them go unpaired.
-- **Is one weld that's out of place a repair, or a bad reading?** It's taken for a repair, and so are
-  two slips that cancel within five sections. If they weren't, the pits there go unpaired.
+- **Is one weld that's out of place a repair, or a bad reading?** It's taken for a repair, and so
+  are two slips that cancel within five sections. If they weren't, the pits there go unpaired.
 - **Even pipe has no landmark, and its odometers overlap by under half. Are there results?** There
   are none, by the rule below on alignments that could be chance. If the readings don't overlap at
   all, the runs are taken to cover the same pipe, with the warning.
@@ -35,8 +38,8 @@
   row have to agree closely once the local slip is taken out. That's within `--length-tolerance`, or
   six times the line's usual difference if that's more. Until they do, their welds go unmatched.
 - A weld that's out by more than that from one of the three before it, and the same way from one of
-  the three after it, has moved. Its sections count as replaced, wherever it is, and so does the pipe
-  between two such welds that are within six sections.
+  the three after it, has moved. Its sections count as replaced, wherever it is, and so does the
+  pipe between two such welds that are within six sections.
 - Welds that only one run has count as missed if the stretch is longer than 1.2 typical sections for
   one such weld, 2.2 for two, and so on. Otherwise it counts as replaced. The typical section is the
   median of the ten on each side in the older run.
@@ -72,13 +75,15 @@
 - `--replaced` marks the whole of each stretch between matched welds that it reaches into.
 - An alignment that could be chance is used, with the warning, only if it matches over half of the
   welds of the run that has fewer. Otherwise there are no results.
-- There's a warning too if no more than half of the welds are matched in the pipe that both runs went
-  through. So a line that's mostly been replaced gets it.
-- Among rival pits, the pairs with the least total squared separation win. Depth plays no part, so
-  that a small change is never favoured.
+- There's a warning too if no more than half of the welds are matched in the pipe that both runs
+  went through. So a line that's mostly been replaced gets it.
+- Among rival pits, the pairs with the least total squared separation win, where a pit left single
+  counts as the furthest pair allowed. Depth plays no part, so that a small change is never
+  favoured.
 - Any increase in depth counts as growth. The tools' sizing error isn't taken off.
 - Distances are rounded to a millimetre, depths to 0.01% and clock positions to a minute. A distance
   has to be within a billion metres of zero.
+- A quote inside an unquoted cell, as in `6" pipe`, is refused, even in a column that isn't read.
 - Two welds at one distance are refused, and so is a defect with a blank clock or depth.
 - A quoted cell may have line breaks, but it's refused if it seems to hold a row of the tally.
 - A decimal comma is accepted only between semicolons. A file that isn't UTF-8 is read as Latin-1.
