@@ -1,19 +1,12 @@
 # Notes
 
 ## Open questions about the spec
-- **Should two loose pairs beat one exact pair?** They do. With old pits at 5.00 and 5.28 m and new
-  ones at 4.72 and 5.00 m, both are paired 28 cm apart, as a cluster that has shifted. If the pit at
-  5.00 m is one pit, its growth is misreported.
-- **Is one section that's a little out a sudden slip, or the end of a repair?** In even pipe it's
-  taken for a repair's end if only the newer run has it, and a lone cut piece lies within 100
-  sections with no landmark between. If it was a slip, the pits between them go unpaired.
-- **Is one weld that's out of place a repair, or a bad reading?** It's taken for a repair, and so
-  are two slips that cancel within five sections. If they weren't, the pits there go unpaired.
-- **Even pipe has no landmark, and its odometers overlap by under half. Are there results?** There
-  are none, by the rule below on alignments that could be chance. If the readings don't overlap at
-  all, the runs are taken to cover the same pipe, with the warning.
-- **How does one know that both runs saw the same valve?** If each run lists just one, at the same
-  place in its section, it's taken to be the same, whatever the odometers say.
+- **Does a dig with no place come last among all digs with its years left, or only among those
+  that are as deep?** Only among those that are as deep, so a deeper pit is never put off for having
+  no place.
+- **Should a depth that's given to more than two decimals be rounded up for the dig list?** It isn't.
+  The list uses the depth that the other lists show, so 67.454 counts as 67.45. Adding 0.01 to
+  `--sizing` covers that in the depth, though not in the rate.
 
 ## Rules that must always hold
 1. Matched welds keep the same order in both runs, and no weld is matched twice.
@@ -25,6 +18,10 @@
 6. A pair's change in depth is the newer depth less the older one.
 7. A row that can't be understood stops the run. It's never skipped in silence.
 8. Which welds a tool happened to miss doesn't shift the alignment of unchanged pipe.
+9. Every pit that's due within the horizon is on the dig list once, and no other is. Rounding a rate
+   or the years left never makes a pit look safer.
+10. An older defect in replaced pipe is never on the dig list, and never affects a rate.
+11. A lower limit, or a larger sizing, minimum rate or horizon, never takes a pit off the dig list.
 
 ## Other rules
 - Both runs go in the same direction. They may start and end at different places. They're refused if
@@ -39,7 +36,8 @@
   six times the line's usual difference if that's more. Until they do, their welds go unmatched.
 - A weld that's out by more than that from one of the three before it, and the same way from one of
   the three after it, has moved. Its sections count as replaced, wherever it is, and so does the
-  pipe between two such welds that are within six sections.
+  pipe between two such welds that are within six sections. So one bad reading shows as a repair,
+  and so do two slips that cancel within five sections.
 - Welds that only one run has count as missed if the stretch is longer than 1.2 typical sections for
   one such weld, 2.2 for two, and so on. Otherwise it counts as replaced. The typical section is the
   median of the ten on each side in the older run.
@@ -49,6 +47,8 @@
   if, over most of such pipe, the runs agree on its small differences by more than luck.
 - A landmark is a valve, an odd-length section, or a change from one length of pipe to another. Both
   runs have to put it within a tenth of a section of the same place.
+- If each run lists just one valve, at the same place in its section, it's taken to be the same
+  valve, whatever the odometers say.
 - A section that's over 1.2 usual ones long may be a short one with a missed weld, so it doesn't
   overrule the odometers where missed welds would explain the difference.
 - A lone odd section within a quarter of the usual length may be a sudden slip. With no other
@@ -65,6 +65,8 @@
   or with where the runs start or end.
 - In even pipe, two plainly odd sections that only the newer run has, and that cancel within 100
   sections, are the ends of a repair.
+- In even pipe, one section that's a little out is a repair's end, and not a slip, if only the newer
+  run has it and a lone cut piece lies within 100 sections with no landmark between.
 - Even pipe also gets the warning if its shared landmarks are outweighed by changes of length, by
   landmarks that only one run saw, or by repairs where the runs don't start and end together.
 - The whole line gets the warning if even pipe at either end had to be guessed, unless the odometers
@@ -75,11 +77,14 @@
 - `--replaced` marks the whole of each stretch between matched welds that it reaches into.
 - An alignment that could be chance is used, with the warning, only if it matches over half of the
   welds of the run that has fewer. Otherwise there are no results.
+- So even pipe with no landmark has no results if its odometers overlap by under half. If they don't
+  overlap at all, the runs are taken to cover the same pipe, with the warning.
 - There's a warning too if no more than half of the welds are matched in the pipe that both runs
   went through. So a line that's mostly been replaced gets it.
 - Among rival pits, the pairs with the least total squared separation win, where a pit left single
   counts as the furthest pair allowed. Depth plays no part, so that a small change is never
-  favoured.
+  favoured. So two loose pairs beat one exact pair: old pits at 5.00 and 5.28 m pair with new ones
+  at 4.72 and 5.00 m, as a cluster that has shifted.
 - Any increase in depth counts as growth. The tools' sizing error isn't taken off.
 - Distances are rounded to a millimetre, depths to 0.01% and clock positions to a minute. A distance
   has to be within a billion metres of zero.
@@ -88,3 +93,9 @@
 - A quoted cell may have line breaks, but it's refused if it seems to hold a row of the tally.
 - A decimal comma is accepted only between semicolons. A file that isn't UTF-8 is read as Latin-1.
 - In CSV output, an id that a spreadsheet would run as a formula gets a leading `'`.
+- A pair's rate and years left go by its newer depth, even if the older run read it as deeper.
+- An older defect outside the alignment can be on the dig list though `--replaced` names its place,
+  since its reason isn't `replaced_pipe`.
+- Digs go by the weld and not by its id, so two welds with one id have a dig each.
+- Of rows in a dig with the same distance and clock, the older run's come first.
+- With `--csv` and any list but `digs`, `--years` and its options are checked and change nothing.
