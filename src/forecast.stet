@@ -1,0 +1,85 @@
+// Works out how fast each pit grows, and how long it has before it reaches the limit.
+import ./alignment { Run }
+import ./comparison { Reason, Results, Single }
+import ./tally { Defect, Depth, Percent }
+
+pub type Years = Decimal(2)
+pub type YearsLeft = Decimal(1)
+
+// Growth in depth, in percent of the wall a year.
+pub type Rate = Percent where it > 0
+
+pub type Interval = Years where 0 < it <= 100, "has to be from 0.01 to 100"
+pub type Horizon = Years where 0 <= it <= 100, "has to be from 0 to 100"
+pub type MinRate = Percent where 0 < it <= 100, "has to be from 0.01 to 100"
+
+pub data Outlook {
+  years: Interval,  // between the two runs
+  limit: Depth = 80,
+  sizing: Depth = 10,
+  min_rate: MinRate = 0.5,
+  horizon: Horizon = 5,
+}
+
+// `defect` is an index into that run's defects. A pair is its newer defect, and has no reason.
+pub data Pit {
+  run: Run,
+  defect: Size,
+  reason: Reason?,
+  depth: Depth,
+  rate: Rate,
+  years_left: YearsLeft,
+}
+
+// The pits that may reach the limit before the next run.
+pub fn due(older: [Defect], newer: [Defect], results: Results, outlook: Outlook) -> List<Pit> {
+  paired = results.paired.map(pair => {
+    outlook.pit(:newer, pair.newer, none, newer[pair.newer].depth, growth: pair.depth_change)
+  })
+
+  singles = (results.new + results.unmatched)
+    .filter(single => not is_gone(single))
+    .map(single => outlook.single_pit(single, older, newer))
+  (paired + singles).filter(pit => outlook.is_due(pit.years_left))
+}
+
+// Corrosion doesn't heal, so an older defect only goes when its pipe does.
+fn is_gone(single: Single) -> Bool { single.run == :older and single.reason == :replaced_pipe }
+
+// A newer defect grew from nothing. An older one has shown no growth, so it gets the minimum rate.
+fn Outlook.single_pit(self, single: Single, older: [Defect], newer: [Defect]) -> Pit {
+  match single.run {
+    :older => @pit(:older, single.defect, single.reason, older[single.defect].depth, growth: 0)
+    :newer => {
+      depth = newer[single.defect].depth
+      @pit(:newer, single.defect, single.reason, depth, growth: depth)
+    }
+  }
+}
+
+fn Outlook.pit(
+  self,
+  run: Run,
+  defect: Size,
+  reason: Reason?,
+  depth: Depth,
+  growth: Percent,
+) -> Pit {
+  rate = @rate(growth)
+  Pit { run, defect, reason, depth, rate, years_left: @years_left(run, depth, rate) }
+}
+
+// `growth` is the change in depth between the runs.
+fn Outlook.rate(self, growth: Percent) -> Rate {
+  Percent.units(max((growth.units * 100).ceil_div(@years.units), @min_rate.units))
+}
+
+// Counted from the newer run. There's one division, so that the figure is rounded only once.
+fn Outlook.years_left(self, run: Run, depth: Depth, rate: Rate) -> YearsLeft {
+  margin = @limit - @sizing - depth
+  elapsed = if run == :older { @years.units } else { 0 }
+  tenths = (margin.units * 100 - elapsed * rate.units).floor_div(rate.units * 10)
+  YearsLeft.units(max(tenths, 0))
+}
+
+fn Outlook.is_due(self, years_left: YearsLeft) -> Bool { years_left.units * 10 <= @horizon.units }
