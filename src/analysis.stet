@@ -1,6 +1,8 @@
 // Aligns two tallies and compares their defects.
 import ./alignment { Alignment, Match, Odometry, Span }
 import ./comparison { Reach, Results }
+import ./digs
+import ./forecast { Outlook }
 import ./tally { Tally }
 import ./weld_search
 
@@ -8,6 +10,7 @@ pub data Settings {
   odometry: Odometry = Odometry {},
   reach: Reach = Reach {},
   repairs: List<Span> = [],
+  outlook: Outlook? = none,
 }
 
 pub type Analysis {
@@ -17,6 +20,8 @@ pub type Analysis {
   // false if the lengths could have agreed by chance, even in part
   pub readonly is_convincing: Bool,
   pub readonly results: Results,
+  // none unless the settings have an outlook
+  pub readonly to_dig: List<digs.Row>?,
 }
   // Every defect of these tallies appears exactly once.
   claim every at in 0..@older.defects.size { @results.times_listed(:older, at) == 1 }
@@ -56,11 +61,14 @@ pub fn analyze(take older: Tally, take newer: Tally, settings: Settings) -> Anal
 
   aligned = Alignment(older.welds, newer.welds, found.matches, settings.odometry, settings.repairs)
   results = comparison.compare(older.defects, newer.defects, aligned, settings.reach)
+  to_dig = settings.outlook.map(outlook => {
+    digs.list(forecast.due(older.defects, newer.defects, results, outlook), older, newer, aligned)
+  })
 
   // Two lines may have valves in the same places, and then the pipe between passes for replaced.
   matches_most = found.matches.size * 2 > shared_welds(older, newer, found.matches)
   is_convincing = found.is_convincing and matches_most and not found.has_guess
-  Analysis { older, newer, alignment: aligned, is_convincing, results }
+  Analysis { older, newer, alignment: aligned, is_convincing, results, to_dig }
 }
 
 // How many welds lie in the pipe that both runs went through, by the run that has fewer there.

@@ -11,12 +11,13 @@ pub type Rate = Percent where it > 0
 
 pub type Interval = Years where 0 < it <= 100, "has to be from 0.01 to 100"
 pub type Horizon = Years where 0 <= it <= 100, "has to be from 0 to 100"
+pub type Share = Percent where 0 <= it <= 100, "has to be from 0 to 100"
 pub type MinRate = Percent where 0 < it <= 100, "has to be from 0.01 to 100"
 
 pub data Outlook {
   years: Interval,  // between the two runs
-  limit: Depth = 80,
-  sizing: Depth = 10,
+  limit: Share = 80,
+  sizing: Share = 10,
   min_rate: MinRate = 0.5,
   horizon: Horizon = 5,
 }

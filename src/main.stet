@@ -5,6 +5,7 @@ import system
 import ./alignment { Odometry, Slip, Span, Tolerance }
 import ./analysis { Analysis, Settings }
 import ./comparison { Minutes, Reach }
+import ./forecast { Horizon, Interval, MinRate, Outlook, Share }
 import ./report { Listing }
 import ./tally { Tally }
 
@@ -19,7 +20,18 @@ data Options {
   length_tolerance: Tolerance = 0.1,  // how far a section's length may differ, apart from slip
   max_slip: Slip = 3,                 // how far the two odometers may disagree
   ignore: List<Text>,                 // pass over rows of this type, such as bend
+  years: Interval?,                   // time between the runs, to list the pits to dig
+  limit: Share?,                      // depth that a pit mustn't reach (80 by default)
+  sizing: Share?,                     // how much deeper a pit may be than read (10 by default)
+  min_rate: MinRate?,                 // least growth assumed in a year (0.5 by default)
+  horizon: Horizon?,                  // time from the later run until the next (5 by default)
 }
+  where years is not none
+      or (csv != :digs
+        and limit is none
+        and sizing is none
+        and min_rate is none
+        and horizon is none), "--years is needed for the dig list and its options"
 
 Options is cli.Cli {
   older as "OLD",
@@ -30,7 +42,12 @@ Options is cli.Cli {
   clock_tolerance as "--clock-tolerance MINUTES",
   length_tolerance as "--length-tolerance METRES",
   max_slip as "--max-slip PERCENT",
-  ignore as "--ignore TYPE"
+  ignore as "--ignore TYPE",
+  years as "--years YEARS",
+  limit as "--limit PERCENT",
+  sizing as "--sizing PERCENT",
+  min_rate as "--min-rate PERCENT",
+  horizon as "--horizon YEARS"
 }
 
 fn Options.settings(self) -> Settings {
@@ -38,6 +55,19 @@ fn Options.settings(self) -> Settings {
     odometry: Odometry { tolerance: @length_tolerance, max_slip: @max_slip },
     reach: Reach { axial: @axial_tolerance, clock: @clock_tolerance },
     repairs: @replaced,
+    outlook: @outlook(),
+  }
+}
+
+// These options can't have their defaults in Options, which has to know whether they were given.
+fn Options.outlook(self) -> Outlook? {
+  usual = Outlook { years: try @years }
+  Outlook {
+    years: usual.years,
+    limit: @limit else usual.limit,
+    sizing: @sizing else usual.sizing,
+    min_rate: @min_rate else usual.min_rate,
+    horizon: @horizon else usual.horizon,
   }
 }
 

@@ -282,3 +282,68 @@ test "new even pipe isn't paired because both its end pieces are nearly whole" w
     expect listed("replaced", older, newer) == (["240.000,480.000,240.000,480.000"], false)
   })
 }
+
+const dig_header = "dig,run,id,reason,weld_id,offset,distance,clock,depth,rate,years_left\n"
+
+test "with --years, the report ends with the dig list" with scenarios {
+  with_examples(() => {
+    expect run_command("old new --years 7 --horizon 25") == CommandResult {
+      stdout: example_report.utf8_lossy() + """
+
+        Defects to dig: 1
+        dig  run  id  reason  weld_id  offset  distance  clock  depth  rate  years_left
+          1  new  B1  paired  G1        4.260     6.260  12:10  31.00  1.86        20.9
+
+        """,
+    }
+  })
+}
+
+test "a dig list may be empty" with scenarios {
+  with_examples(() => {
+    expect run_command("old new --years 7").stdout
+      == example_report.utf8_lossy() + "\nDefects to dig: 0\n"
+    expect run_command("old new --years 7 --csv digs") == CommandResult { stdout: dig_header }
+  })
+}
+
+test "--years changes no other list" with scenarios {
+  command = "old new --csv {each("paired", "new", "unmatched", "replaced", "welds")}"
+  with_examples(() => {
+    expect run_command("{command} --years 7 --limit 0") == run_command(command)
+  })
+}
+
+test "the dig list and its options need --years, even at their defaults" with scenarios {
+  option = each("--csv digs", "--limit 80", "--sizing 10", "--min-rate 0.5", "--horizon 5")
+  with_examples(() => {
+    expect run_command("old new {option}")
+      == refused(2, "--years is needed for the dig list and its options (see --help)")
+  })
+}
+
+test "the dig list's options take just their ranges, to two decimals" with scenarios {
+  (option, least, too_low) = each(
+    ("--years", "0.01", "0"),
+    ("--limit", "0", "-0.01"),
+    ("--sizing", "0", "-0.01"),
+    ("--min-rate", "0.01", "0"),
+    ("--horizon", "0", "-0.01"),
+  )
+  command = if option == "--years" { "old new" } else { "old new --years 7" }
+  with_examples(() => {
+    for value in [least, "100"] {
+      expect run_command("{command} {option} {value}").exit_code == 0
+    }
+
+    for value in [too_low, "100.01"] {
+      expect run_command("{command} {option} {value}")
+        == refused(2, "{option}: has to be from {least} to 100 (see --help)")
+    }
+
+    for value in ["1.234", "soon"] {
+      expect run_command("{command} {option} {value}")
+        == refused(2, "{option} has to be a number with at most 2 decimal places (see --help)")
+    }
+  })
+}

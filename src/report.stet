@@ -4,9 +4,10 @@ import unicode
 import ./analysis { Analysis }
 import ./clock
 import ./comparison { Pair, Single }
+import ./digs
 import ./tally { Defect }
 
-pub type Listing = paired | new | unmatched | replaced | welds
+pub type Listing = paired | new | unmatched | replaced | welds | digs
 
 type Table { header: List<Text>, rows: List<List<Text>> }
 
@@ -18,6 +19,8 @@ fn table_of(analysis: Analysis, listing: Listing) -> Table {
     :new => result.rows == analysis.results.new.map(single => single_cells(analysis, single))
     :unmatched =>
       result.rows == analysis.results.unmatched.map(single => single_cells(analysis, single))
+    :digs =>
+      analysis.to_dig is some(rows) and result.rows == rows.map(row => dig_cells(analysis, row))
     :replaced | :welds => true
   }
 
@@ -27,6 +30,7 @@ fn table_of(analysis: Analysis, listing: Listing) -> Table {
     :unmatched => singles(analysis, analysis.results.unmatched)
     :replaced => replaced(analysis)
     :welds => welds(analysis)
+    :digs => to_dig(analysis)
   }
 }
 
@@ -93,6 +97,32 @@ fn welds(analysis: Analysis) -> Table {
   }
 }
 
+fn to_dig(analysis: Analysis) -> Table {
+  rows = analysis.to_dig else panic("the dig list is only asked for with an outlook")
+  Table {
+    header: [
+      "dig", "run", "id", "reason", "weld_id", "offset", "distance", "clock", "depth", "rate",
+      "years_left",
+    ],
+    rows: rows.map(row => dig_cells(analysis, row)),
+  }
+}
+
+fn dig_cells(analysis: Analysis, row: digs.Row) -> List<Text> {
+  pit = row.target.pit
+  defect = row.target.defect
+  run = if pit.run == :older { "old" } else { "new" }
+  reason = if pit.reason is some(why) { why.name } else { "paired" }
+  place: List<Text> = match row.target.site {
+    some(site) => [analysis.newer.welds[site.weld].id, "{site.offset}", "{site.distance}"]
+    none => ["", "", ""]
+  }
+
+  ["{row.dig}", "{run}", defect.id, "{reason}"]
+    + place
+    + [clock.show(defect.clock), "{defect.depth}", "{pit.rate}", "{pit.years_left}"]
+}
+
 fn defect_header(prefix: Str) -> List<Text> {
   ["id", "distance", "clock", "depth"].map(name => "{prefix}{name}")
 }
@@ -102,19 +132,24 @@ fn defect_cells(defect: Defect) -> List<Text> {
 }
 
 pub fn text(analysis: Analysis) -> Text {
-  // Each list of defects is printed, and the only other section is that of replaced stretches.
-  claim section.calls.size == 4
+  // Each list of defects is printed. The only other sections are the replaced stretches, and the
+  // dig list if there is one.
+  claim section.calls.size == if analysis.to_dig is none { 4 } else { 5 }
   claim every listing: Listing {
-    listing == :welds or any section(_, table) returned part {
-      table == table_of(analysis, listing) and result.contains(part)
-    }
+    listing == :welds
+      or (listing == :digs and analysis.to_dig is none)
+      or any section(_, table) returned part {
+        table == table_of(analysis, listing) and result.contains(part)
+      }
   }
 
-  summary(analysis)
+  lists = summary(analysis)
     + section("Paired defects", table_of(analysis, :paired))
     + section("New defects", table_of(analysis, :new))
     + section("Unmatched defects", table_of(analysis, :unmatched))
     + section("Replaced stretches", table_of(analysis, :replaced))
+  if analysis.to_dig is none { return lists }
+  lists + section("Defects to dig", table_of(analysis, :digs))
 }
 
 fn summary(analysis: Analysis) -> Text {
