@@ -93,6 +93,7 @@
 - A quoted cell may have line breaks, but it's refused if it seems to hold a row of the tally.
 - A decimal comma is accepted only between semicolons. A file that isn't UTF-8 is read as Latin-1.
 - In CSV output, an id that a spreadsheet would run as a formula gets a leading `'`.
+- A CSV row that has a negative number, such as an offset, has all its cells in quotes.
 - A pair's rate and years left go by its newer depth, even if the older run read it as deeper.
 - An older defect outside the alignment can be on the dig list though `--replaced` names its place,
   since its reason isn't `replaced_pipe`.
