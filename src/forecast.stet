@@ -72,11 +72,26 @@ fn Outlook.pit(
 
 // `growth` is the change in depth between the runs.
 fn Outlook.rate(self, growth: Percent) -> Rate {
+  // It's the least rate, in hundredths, that covers both the growth and the minimum.
+  claim result >= @min_rate and result.units * @years.units >= growth.units * 100
+  claim result == @min_rate or (result.units - 1) * @years.units < growth.units * 100
+
   Percent.units(max((growth.units * 100).ceil_div(@years.units), @min_rate.units))
+}
+
+// How far past the limit a pit may be, at `hundredths` of a year after the newer run. That's in
+// ten-thousandths of a percent, so nothing is rounded.
+spec fn Outlook.excess(self, run: Run, depth: Depth, rate: Rate, hundredths: Int) -> Int {
+  since_seen = if run == :older { hundredths + @years.units } else { hundredths }
+  (depth.units + @sizing.units - @limit.units) * 100 + rate.units * since_seen
 }
 
 // Counted from the newer run. There's one division, so that the figure is rounded only once.
 fn Outlook.years_left(self, run: Run, depth: Depth, rate: Rate) -> YearsLeft {
+  // It's the last tenth of a year at which the pit isn't past the limit, or else zero.
+  claim result == 0 or (result > 0 and @excess(run, depth, rate, result.units * 10) <= 0)
+  claim @excess(run, depth, rate, result.units * 10 + 10) > 0
+
   margin = @limit - @sizing - depth
   elapsed = if run == :older { @years.units } else { 0 }
   tenths = (margin.units * 100 - elapsed * rate.units).floor_div(rate.units * 10)
@@ -84,3 +99,41 @@ fn Outlook.years_left(self, run: Run, depth: Depth, rate: Rate) -> YearsLeft {
 }
 
 fn Outlook.is_due(self, years_left: YearsLeft) -> Bool { years_left.units * 10 <= @horizon.units }
+
+// A pit that's left off the list is still short of the limit at the next run, by its exact growth
+// and by the minimum rate. The first is multiplied out by the years between the runs.
+pub proof fn left_off_is_safe(outlook: Outlook, run: Run, depth: Depth, growth: Percent) {
+  require not outlook.is_due(outlook.years_left(run, depth, outlook.rate(growth)))
+
+  spec margin = outlook.limit.units - outlook.sizing.units - depth.units
+  spec wait = outlook.horizon.units + if run == :older { outlook.years.units } else { 0 }
+  claim growth.units * wait < margin * outlook.years.units
+  claim outlook.min_rate.units * wait < margin * 100
+
+  spec rate = outlook.rate(growth).units
+  prove rate * wait < margin * 100
+  prove rate * wait * outlook.years.units < margin * 100 * outlook.years.units
+  prove growth.units * 100 * wait <= rate * outlook.years.units * wait
+}
+
+spec fn Outlook.is_as_cautious_as(self, other: Outlook) -> Bool {
+  @years == other.years
+    and @limit <= other.limit
+    and @sizing >= other.sizing
+    and @min_rate >= other.min_rate
+    and @horizon >= other.horizon
+}
+
+// A lower limit, or a larger sizing, minimum rate or horizon, never takes a pit off the list.
+pub proof fn caution_keeps_a_pit(
+  usual: Outlook,
+  cautious: Outlook,
+  run: Run,
+  depth: Depth,
+  growth: Percent,
+) {
+  require cautious.is_as_cautious_as(usual)
+  require usual.is_due(usual.years_left(run, depth, usual.rate(growth)))
+
+  claim cautious.is_due(cautious.years_left(run, depth, cautious.rate(growth)))
+}
