@@ -53,6 +53,32 @@ pub fn analyze(take older: Tally, take newer: Tally, settings: Settings) -> Anal
     }
   }
 
+  // The dig list is that of these results, by the user's options.
+  claim if succeeds {
+    result.to_dig == settings.outlook.map(
+      outlook => digs.list(
+        forecast.due(result.older.defects, result.newer.defects, result.results, outlook),
+        result.older,
+        result.newer,
+        result.alignment,
+      )
+    )
+  }
+
+  // Nobody is sent to dig for a pit twice, or for one that went with its pipe.
+  claim if succeeds and result.to_dig is some(rows) {
+    every row in rows {
+      digs.times_in(rows, row.target.pit.run, row.target.pit.defect) <= 1
+    }
+  }
+
+  claim if succeeds and result.to_dig is some(rows) {
+    every row in rows {
+      row.target.pit.run == :newer
+        or not result.alignment.is_replaced_at(:older, row.target.defect.distance)
+    }
+  }
+
   found = weld_search.find(older, newer, settings.odometry)
 
   // Any two lines have a few sections in common, so a weak alignment has to cover half of a run.
@@ -62,7 +88,12 @@ pub fn analyze(take older: Tally, take newer: Tally, settings: Settings) -> Anal
   aligned = Alignment(older.welds, newer.welds, found.matches, settings.odometry, settings.repairs)
   results = comparison.compare(older.defects, newer.defects, aligned, settings.reach)
   to_dig = settings.outlook.map(outlook => {
-    digs.list(forecast.due(older.defects, newer.defects, results, outlook), older, newer, aligned)
+    pits = forecast.due(older.defects, newer.defects, results, outlook)
+    prove every pit in pits {
+      pit.run == :newer or not aligned.is_replaced_at(:older, older.defects[pit.defect].distance)
+    }
+
+    digs.list(pits, older, newer, aligned)
   })
 
   // Two lines may have valves in the same places, and then the pipe between passes for replaced.

@@ -1,5 +1,5 @@
 // Says where the crew finds each pit that's due, and groups the pits into numbered digs.
-import ./alignment { Alignment }
+import ./alignment { Alignment, Run }
 import ./forecast { Pit, YearsLeft }
 import ./tally { Defect, Metres, Percent, Tally, Weld }
 
@@ -12,11 +12,42 @@ pub data Target { pit: Pit, defect: Defect, site: Site? }
 // One pit on the dig list. Digs are numbered from 1.
 pub data Row { dig: Int, target: Target }
 
+pub spec fn times_in(rows: [Row], run: Run, defect: Int) -> Int {
+  rows.count(row => row.target.pit.run == run and row.target.pit.defect == defect)
+}
+
 pub fn list(pits: [Pit], older: Tally, newer: Tally, aligned: Alignment) -> List<Row> {
-  numbered(in_order(pits.map(pit => located(pit, older, newer, aligned))))
+  // Each pit has one row, with its own defect and place, and there are no others.
+  claim is_permutation(result.map(row => row.target.pit), pits)
+  claim every row in result { row.target == located(row.target.pit, older, newer, aligned) }
+  claim every row in result { pits.has(row.target.pit) }
+  claim every run: Run {
+    every at: Int {
+      times_in(result, run, at) == forecast.times_in(pits, run, at)
+    }
+  }
+
+  targets = pits.map(pit => located(pit, older, newer, aligned))
+  ordered = in_order(targets)
+  rows = numbered(ordered)
+  prove identical(targets.map(target => target.pit), pits)
+  prove identical(rows.map(row => row.target.pit), ordered.map(target => target.pit))
+  proof permutation_map(ordered, targets, target => target.pit)
+  rows
 }
 
 fn located(pit: Pit, older: Tally, newer: Tally, aligned: Alignment) -> Target {
+  claim result.pit == pit
+  claim match pit.run {
+    :older => result.defect == older.defects[pit.defect]
+      and match aligned.locate(:older, result.defect.distance) {
+        :original(distance) => result.site == site_at(distance, newer.welds)
+        :replaced | :outside => result.site is none
+      }
+    :newer => result.defect == newer.defects[pit.defect]
+      and result.site == site_at(result.defect.distance, newer.welds)
+  }
+
   match pit.run {
     :older => {
       defect = older.defects[pit.defect]
@@ -34,6 +65,12 @@ fn located(pit: Pit, older: Tally, newer: Tally, aligned: Alignment) -> Target {
 
 // The crew measures from the last weld at or before the pit, or else back from the first.
 fn site_at(distance: Metres, welds: [Weld]) -> Site {
+  claim result.distance == distance and welds[result.weld].distance + result.offset == distance
+  claim result.offset >= 0 or result.weld == 0
+  claim result.weld + 1 == welds.size
+    or distance < welds[result.weld + 1].distance
+    or (result.weld == 0 and result.offset < 0)
+
   passed = welds.partition_point(weld => weld.distance <= distance)
   weld = if passed == 0 { 0 } else { passed - 1 }
   Site { weld, offset: distance - welds[weld].distance, distance }
@@ -60,6 +97,8 @@ fn urgency_by_weld(targets: [Target]) -> Map<Size, Urgency> {
 
 // The pits of one dig end up together, since they have the same urgency and the same weld.
 fn in_order(targets: [Target]) -> List<Target> {
+  claim is_permutation(result, targets)
+
   by_weld = urgency_by_weld(targets)
   targets.sorted_by(target => {
     (urgency, weld, distance) = match target.site {
@@ -74,6 +113,8 @@ fn in_order(targets: [Target]) -> List<Target> {
 }
 
 fn numbered(targets: [Target]) -> List<Row> {
+  claim result.map(row => row.target) == targets
+
   var rows = List<Row>(), dig = 0
   for at, target in targets {
     if at == 0 or not target.shares_dig_with(targets[at - 1]) { dig += 1 }

@@ -1,6 +1,6 @@
 // Works out how fast each pit grows, and how long it has before it reaches the limit.
 import ./alignment { Run }
-import ./comparison { Reason, Results, Single }
+import ./comparison { Pair, Reason, Results, Single }
 import ./tally { Defect, Depth, Percent }
 
 pub type Years = Decimal(2)
@@ -32,16 +32,149 @@ pub data Pit {
   years_left: YearsLeft,
 }
 
+spec fn Outlook.would_list(self, run: Run, depth: Depth, growth: Percent) -> Bool {
+  @years_left(run, depth, @rate(growth)).units * 10 <= @horizon.units
+}
+
+spec fn Pit.has_figures(self, depth: Depth, growth: Percent, outlook: Outlook) -> Bool {
+  @depth == depth
+    and @rate == outlook.rate(growth)
+    and @years_left == outlook.years_left(@run, depth, @rate)
+}
+
+// A pair is its newer defect, and grew by its change in depth.
+spec fn Pit.is_pair(self, pair: Pair, newer: [Defect], outlook: Outlook) -> Bool {
+  @run == :newer
+    and @defect == pair.newer
+    and @reason is none
+    and @defect < newer.size
+    and @has_figures(newer[@defect].depth, pair.depth_change, outlook)
+}
+
+// A newer defect without a pair grew by its whole depth. An older one didn't grow, and isn't a pit
+// at all if its pipe was replaced.
+spec fn Pit.is_single(
+  self,
+  single: Single,
+  older: [Defect],
+  newer: [Defect],
+  outlook: Outlook,
+) -> Bool {
+  @run == single.run and @defect == single.defect and @reason == single.reason and match @run {
+    :older => single.reason != :replaced_pipe
+      and @defect < older.size
+      and @has_figures(older[@defect].depth, 0, outlook)
+    :newer =>
+      @defect < newer.size and @has_figures(newer[@defect].depth, newer[@defect].depth, outlook)
+  }
+}
+
+spec fn is_single_due(single: Single, older: [Defect], newer: [Defect], outlook: Outlook) -> Bool {
+  match single.run {
+    :older => single.reason != :replaced_pipe
+      and single.defect < older.size
+      and outlook.would_list(:older, older[single.defect].depth, 0)
+    :newer => single.defect < newer.size
+      and outlook.would_list(:newer, newer[single.defect].depth, newer[single.defect].depth)
+  }
+}
+
+pub spec fn times_in(pits: [Pit], run: Run, defect: Int) -> Int {
+  pits.count(pit => pit.run == run and pit.defect == defect)
+}
+
 // The pits that may reach the limit before the next run.
 pub fn due(older: [Defect], newer: [Defect], results: Results, outlook: Outlook) -> List<Pit> {
-  paired = results.paired.map(pair => {
+  // Every pit that's due is listed.
+  claim every pair in results.paired {
+    if pair.newer < newer.size
+        and outlook.would_list(:newer, newer[pair.newer].depth, pair.depth_change) {
+      any pit in result { pit.is_pair(pair, newer, outlook) }
+    }
+  }
+
+  claim every single in results.new + results.unmatched {
+    if is_single_due(single, older, newer, outlook) {
+      any pit in result { pit.is_single(single, older, newer, outlook) }
+    }
+  }
+
+  // No other is.
+  claim every pit in result { pit.years_left.units * 10 <= outlook.horizon.units }
+  claim every pit in result {
+    (any pair in results.paired { pit.is_pair(pair, newer, outlook) })
+      or any single in results.new + results.unmatched {
+        pit.is_single(single, older, newer, outlook)
+      }
+  }
+
+  // An older defect is only listed if the results have it without a pair, and not in replaced pipe.
+  claim every pit in result {
+    pit.run == :newer
+      or (pit.reason != :replaced_pipe and any single in results.new + results.unmatched {
+        single.run == :older and single.defect == pit.defect and pit.reason == single.reason
+      })
+  }
+
+  // No defect is listed more often than the results have it.
+  claim every run: Run {
+    every at: Int { times_in(result, run, at) <= results.times_listed(run, at) }
+  }
+
+  pits = paired_pits(results.paired, newer, outlook)
+    + single_pits(results.new + results.unmatched, older, newer, outlook)
+  prove every run: Run {
+    every at: Int { times_in(pits, run, at) <= results.times_listed(run, at) }
+  } by {
+    cases run
+  }
+
+  only_due(pits, outlook)
+}
+
+fn only_due(pits: [Pit], outlook: Outlook) -> List<Pit> {
+  claim every run: Run {
+    every at: Int { times_in(result, run, at) <= times_in(pits, run, at) }
+  }
+
+  pits.filter(pit => outlook.is_due(pit.years_left))
+}
+
+fn paired_pits(pairs: [Pair], newer: [Defect], outlook: Outlook) -> List<Pit> {
+  claim result.size == pairs.size
+  claim every at, pit in result { pit.is_pair(pairs[at], newer, outlook) }
+  claim every at: Int { times_in(result, :older, at) == 0 }
+  claim every at: Int {
+    times_in(result, :newer, at) == pairs.count(pair => pair.newer == at)
+  }
+
+  pairs.map(pair => {
     outlook.pit(:newer, pair.newer, none, newer[pair.newer].depth, growth: pair.depth_change)
   })
+}
 
-  singles = (results.new + results.unmatched)
-    .filter(single => not is_gone(single))
-    .map(single => outlook.single_pit(single, older, newer))
-  (paired + singles).filter(pit => outlook.is_due(pit.years_left))
+fn single_pits(singles: [Single], older: [Defect], newer: [Defect], outlook: Outlook) -> List<Pit> {
+  claim every pit in result {
+    any single in singles { pit.is_single(single, older, newer, outlook) }
+  }
+
+  claim every single in singles {
+    is_gone(single) or any pit in result { pit.is_single(single, older, newer, outlook) }
+  }
+
+  claim every run: Run {
+    every at: Int {
+      times_in(result, run, at)
+        <= singles.count(single => single.run == run and single.defect == at)
+    }
+  }
+
+  var pits = List<Pit>()
+  for single in singles {
+    if not is_gone(single) { pits.push(outlook.single_pit(single, older, newer)) }
+  }
+
+  pits
 }
 
 // Corrosion doesn't heal, so an older defect only goes when its pipe does.
@@ -49,6 +182,8 @@ fn is_gone(single: Single) -> Bool { single.run == :older and single.reason == :
 
 // A newer defect grew from nothing. An older one has shown no growth, so it gets the minimum rate.
 fn Outlook.single_pit(self, single: Single, older: [Defect], newer: [Defect]) -> Pit {
+  claim is_gone(single) or result.is_single(single, older, newer, self)
+
   match single.run {
     :older => @pit(:older, single.defect, single.reason, older[single.defect].depth, growth: 0)
     :newer => {

@@ -109,6 +109,10 @@ fn to_dig(analysis: Analysis) -> Table {
 }
 
 fn dig_cells(analysis: Analysis, row: digs.Row) -> List<Text> {
+  claim result.size == 11
+  claim result[1] == if row.target.pit.run == :older { "old" } else { "new" }
+  claim result[2] == row.target.defect.id
+
   pit = row.target.pit
   defect = row.target.defect
   run = if pit.run == :older { "old" } else { "new" }
