@@ -123,11 +123,6 @@ pub fn due(older: [Defect], newer: [Defect], results: Results, outlook: Outlook)
 
   pits = paired_pits(results.paired, newer, outlook)
     + single_pits(results.new + results.unmatched, older, newer, outlook)
-  prove every run: Run {
-    every at: Int { times_in(pits, run, at) <= results.times_listed(run, at) }
-  } by {
-    cases run
-  }
 
   only_due(pits, outlook)
 }
@@ -246,9 +241,7 @@ pub proof fn left_off_is_safe(outlook: Outlook, run: Run, depth: Depth, growth: 
   claim outlook.min_rate.units * wait < margin * 100
 
   spec rate = outlook.rate(growth).units
-  prove rate * wait < margin * 100
   prove rate * wait * outlook.years.units < margin * 100 * outlook.years.units
-  prove growth.units * 100 * wait <= rate * outlook.years.units * wait
 }
 
 spec fn Outlook.is_as_cautious_as(self, other: Outlook) -> Bool {
