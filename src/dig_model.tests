@@ -158,3 +158,35 @@ test "the dig list agrees with a plain model" (sightings: List<Sighting>, outloo
   // Drawn options often make every pit due at once, or none.
   check_against_model(sightings, Outlook { years: 7, horizon: outlook.horizon })
 }
+
+// The run, id and rate of each pit on the list.
+fn listed(older: Tally, newer: Tally, outlook: Outlook) -> List<(Text, Text, Text)> {
+  printed = report.csv_text(analysis.analyze(older, newer, Settings { outlook }), :digs)
+  csv.rows(printed, ',')[1..].map(cells => (cells[1], cells[2], cells[9]))
+}
+
+test "older defects in replaced pipe make no difference to the list" (sightings: List<Sighting>) {
+  (older, newer) = tallies(sightings)
+  lasting = older.defects.filter(defect => not (9 <= defect.distance <= 15))
+  outlook = Outlook { years: 7 }
+  expect listed(older, newer, outlook)
+    == listed(Tally { ..older, defects: lasting }, newer, outlook)
+}
+
+test "more cautious options take no pit off the list" (
+  sightings: List<Sighting>,
+  usual: Outlook,
+  other: Outlook,
+) {
+  (older, newer) = tallies(sightings)
+  cautious = Outlook {
+    years: usual.years,
+    limit: min(usual.limit, other.limit),
+    sizing: max(usual.sizing, other.sizing),
+    min_rate: max(usual.min_rate, other.min_rate),
+    horizon: max(usual.horizon, other.horizon),
+  }
+
+  kept = listed(older, newer, cautious).map(((run, id, _)) => (run, id))
+  for (run, id, _) in listed(older, newer, usual) { expect kept.has((run, id)) }
+}
