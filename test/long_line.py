@@ -9,6 +9,7 @@ import os
 import random
 import subprocess
 import sys
+from fractions import Fraction
 
 SECTIONS = int(sys.argv[1]) if len(sys.argv) > 1 else 100_000
 rng = random.Random(1)
@@ -55,8 +56,8 @@ def write_tally(path, features, slip, wave):
             file.write(f"{name},{reading:.3f},{kind},{hours}:{minutes:02},{depth}\n")
 
 
-def listing(name):
-    command = [os.environ["PROGRAM"], "old.csv", "new.csv", "--csv", name]
+def listing(name, *options):
+    command = [os.environ["PROGRAM"], "old.csv", "new.csv", "--csv", name, *options]
     done = subprocess.run(command, capture_output=True, text=True, check=True)
     assert done.stderr == "", done.stderr
     return list(csv.DictReader(done.stdout.splitlines()))
@@ -80,3 +81,23 @@ right = sum(row["old_id"] == row["new_id"] for row in paired)
 lasting = sum(f[0].startswith("P") for f in new_run)
 print(f"{len(welds)} welds, {len(paired)} pairs, {right} right, of {lasting} lasting pits")
 assert right > 0.98 * lasting
+
+
+def is_due(depth, growth, head_start):
+    """By the options that are passed below. A pit's years left round down to 5.0 from under 5.1."""
+    rate = max(Fraction(math.ceil(Fraction(growth) / 7 * 100), 100), Fraction("0.5"))
+    return (40 - 10 - Fraction(depth)) / rate - head_start < Fraction("5.1")
+
+
+due = [("new", r["new_id"]) for r in paired if is_due(r["new_depth"], r["depth_change"], 0)]
+for row in singles:
+    if row["run"] == "new" and is_due(row["depth"], row["depth"], 0):
+        due.append(("new", row["id"]))
+    if row["run"] == "old" and row["reason"] != "replaced_pipe" and is_due(row["depth"], 0, 7):
+        due.append(("old", row["id"]))
+
+digs = listing("digs", "--years", "7", "--limit", "40")
+assert sorted((row["run"], row["id"]) for row in digs) == sorted(due), "the wrong pits are listed"
+placed = {(row["dig"], row["weld_id"]) for row in digs if row["weld_id"]}
+assert len(placed) == len(dict(placed)) == len({weld for _, weld in placed}), "not a dig to a weld"
+print(f"{len(digs)} pits in {digs[-1]['dig']} digs")
