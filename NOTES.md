@@ -1,20 +1,20 @@
 # Notes
 
 ## Open questions about the spec
-- **Does a dig with no place come last among all digs with its years left, or only among those
-  that are as deep?** Only among those that are as deep, so a deeper pit is never put off for having
-  no place.
-- **Should a depth that's given to more than two decimals be rounded up for the dig list?** It isn't.
-  The list uses the depth that the other lists show, so 67.454 counts as 67.45. Adding 0.01 to
-  `--sizing` covers that in the depth, though not in the rate.
+- **May `--pair` name a defect in replaced pipe?** No, it's refused with exit code 2. The ticket
+  doesn't list that refusal, but rules 2 and 10 forbid the pair, and rule 12 forbids leaving it out.
+  So an engineer can't overrule a stretch that was wrongly marked as replaced.
+- **Is a newer defect outside the alignment in replaced pipe, if `--replaced` names its place?** For
+  `--pair` it is, ends included, so the pair is refused. An older defect outside the alignment has
+  no place by the newer run's odometer, so `--replaced` doesn't stop its pair.
 
 ## Rules that must always hold
 1. Matched welds keep the same order in both runs, and no weld is matched twice.
-2. A defect in replaced pipe is never paired with an older one.
+2. A defect in replaced pipe is never paired with an older one, even by hand.
 3. Every defect of both runs appears exactly once in the results.
 4. Clock positions wrap around at twelve: 11:55 and 12:05 are ten minutes apart.
-5. Two defects are paired only if they're at the same place, within the tolerances, once wheel slip
-   is taken out.
+5. Unless `--pair` names them, two defects are paired only if they're at the same place, within the
+   tolerances, once wheel slip is taken out.
 6. A pair's change in depth is the newer depth less the older one.
 7. A row that can't be understood stops the run. It's never skipped in silence.
 8. Which welds a tool happened to miss doesn't shift the alignment of unchanged pipe.
@@ -22,6 +22,8 @@
    or the years left never makes a pit look safer.
 10. An older defect in replaced pipe is never on the dig list, and never affects a rate.
 11. A lower limit, or a larger sizing, minimum rate or horizon, never takes a pit off the dig list.
+12. Whenever there are results, every pair that `--pair` gave is in them.
+13. The order of the `--pair` options makes no difference to the results.
 
 ## Other rules
 - Both runs go in the same direction. They may start and end at different places. They're refused if
@@ -100,3 +102,12 @@
 - Digs go by the weld and not by its id, so two welds with one id have a dig each.
 - Of rows in a dig with the same distance and clock, the older run's come first.
 - With `--csv` and any list but `digs`, `--years` and its options are checked and change nothing.
+- A dig with no place comes last only among digs with the same years left that are as deep, so a
+  deeper pit is never put off for having no place.
+- The dig list uses the depth that the other lists show, so 67.454 counts as 67.45 and isn't rounded
+  up. Adding 0.01 to `--sizing` covers that in the depth, though not in the rate.
+- `--pair` looks only at defects, so a weld or a valve may share a defect's id. Spaces and case in
+  its value count, but spaces around an id in a tally aren't part of it.
+- An older defect whose id has a `=` can't be paired by hand.
+- The ids in `--pair` are checked before the runs are aligned, and with every `--csv` list. Only one
+  refusal is reported, and it's the same in any order of well-formed pairs.
