@@ -40,7 +40,11 @@ pub fn analyze(take older: Tally, take newer: Tally, settings: Settings) -> Anal
 
   claim if succeeds {
     result.results == comparison.compare(
-      result.older.defects, result.newer.defects, result.alignment, settings.reach,
+      result.older.defects,
+      result.newer.defects,
+      result.alignment,
+      settings.reach,
+      List.filled(result.older.defects.size, none),
     )
   }
 
@@ -86,7 +90,8 @@ pub fn analyze(take older: Tally, take newer: Tally, settings: Settings) -> Anal
   if not found.is_convincing and not covers_half { fail NoAlignment {} }
 
   aligned = Alignment(older.welds, newer.welds, found.matches, settings.odometry, settings.repairs)
-  results = comparison.compare(older.defects, newer.defects, aligned, settings.reach)
+  by_hand: List<Size?> = List.filled(older.defects.size, none)
+  results = comparison.compare(older.defects, newer.defects, aligned, settings.reach, by_hand)
   to_dig = settings.outlook.map(outlook => {
     pits = forecast.due(older.defects, newer.defects, results, outlook)
     prove every pit in pits {

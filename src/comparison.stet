@@ -73,23 +73,35 @@ spec fn Single.has_true_reason(
 // Outside the alignment, nobody knows whether a defect was there before.
 spec fn Single.is_new(self) -> Bool { @run == :newer and @reason != :outside_alignment }
 
-pub fn compare(older: [Defect], newer: [Defect], alignment: Alignment, reach: Reach) -> Results {
+// `by_hand` has an entry for each older defect: the newer one that the engineer gave it, if any.
+pub fn compare(
+  older: [Defect],
+  newer: [Defect],
+  alignment: Alignment,
+  reach: Reach,
+  by_hand: [Size?],
+) -> Results {
   require every at in 1..newer.size { newer[at - 1].distance <= newer[at].distance }
+  require by_hand.size == older.size
 
   // Every defect appears exactly once.
   claim every at in 0..older.size { result.times_listed(:older, at) == 1 }
   claim every at in 0..newer.size { result.times_listed(:newer, at) == 1 }
 
-  // A pair is within reach, and never in replaced pipe.
+  // Every pair that was given by hand is there.
+  claim every at, given in by_hand {
+    given is none or any pair in result.paired { pair.older == at and given == pair.newer }
+  }
+
+  // Any other pair is within reach, and never in replaced pipe.
   claim every pair in result.paired {
     pair.older < older.size
       and pair.newer < newer.size
       and pair.depth_change == newer[pair.newer].depth - older[pair.older].depth
-      and clock.gap(older[pair.older].clock, newer[pair.newer].clock) <= reach.clock
-      and alignment.locate(:older, older[pair.older].distance) is :original(expected)
-      and -reach.axial <= newer[pair.newer].distance - expected <= reach.axial
-      and not alignment.is_replaced_at(:older, older[pair.older].distance)
-      and not alignment.is_replaced_at(:newer, newer[pair.newer].distance)
+      and (by_hand[pair.older] == pair.newer
+        or (could_be_one(older[pair.older], newer[pair.newer], alignment, reach)
+          and not alignment.is_replaced_at(:older, older[pair.older].distance)
+          and not alignment.is_replaced_at(:newer, newer[pair.newer].distance)))
   }
 
   // A defect without a pair is in the right list, for the right reason.
@@ -110,7 +122,7 @@ pub fn compare(older: [Defect], newer: [Defect], alignment: Alignment, reach: Re
   }
 
   choices = older.map(defect => choices_for(defect, newer, alignment, reach))
-  partners = assignment.cheapest(choices, newer.size, cost_of_no_partner)
+  partners = assignment.cheapest(still_open(choices, by_hand), newer.size, cost_of_no_partner)
   var results = Results { paired: [], new: [], unmatched: [] }
 
   var is_paired = List.filled(newer.size, false)
@@ -129,9 +141,12 @@ pub fn compare(older: [Defect], newer: [Defect], alignment: Alignment, reach: Re
       single.run == :older and single.has_true_reason(older, newer, alignment, reach)
     }
 
-    if partners[at] is some(partner) {
-      if is_paired[partner] or not may_pair(defect, newer[partner], alignment, reach) {
-        panic("the assignment gives each defect one of its own choices, and no choice twice")
+    if (by_hand[at] else partners[at]) is some(partner) {
+      is_allowed = by_hand[at] is not none or may_pair(defect, newer[partner], alignment, reach)
+      if is_paired[partner] or not is_allowed {
+        panic(
+          "a partner is given by hand or is one of the defect's choices, and none is used twice"
+        )
       }
 
       is_paired[partner] = true
@@ -249,6 +264,14 @@ fn choices_for(
 
 fn separation_cost(separation: Int, limit: Int) -> i128 {
   i128(separation) * separation * cost_at_limit / (i128(limit) * limit)
+}
+
+// The choices that are left once the pairs by hand have been made.
+fn still_open(choices: [List<Choice>], by_hand: [Size?]) -> List<List<Choice>> {
+  taken = Set.of(by_hand.filter_map(given => given))
+  List.filled_by(choices.size, at => {
+    choices[at].filter(choice => by_hand[at] is none and not taken.has(choice.column))
+  })
 }
 
 fn offered_columns(choices: [List<Choice>], columns: Size) -> List<Bool> {

@@ -17,8 +17,14 @@ fn pit(metres: F64, position: Str = "6:00", depth: Depth = 20) -> Defect {
   Defect { id: "", distance: distance_of(metres), clock: minutes, depth }
 }
 
-fn outcome(older: [Defect], newer: [Defect]) -> Text {
-  results = compare(older, newer, line(), Reach {})
+fn compared(older: [Defect], newer: [Defect], given: [(Size, Size)] = []) -> Results {
+  var by_hand: List<Size?> = List.filled(older.size, none)
+  for (from, to) in given { by_hand[from] = to }
+  compare(older, newer, line(), Reach {}, by_hand)
+}
+
+fn outcome(older: [Defect], newer: [Defect], given: [(Size, Size)] = []) -> Text {
+  results = compared(older, newer, given)
   pairs = results.paired.map(pair => "{pair.older}={pair.newer}")
   new = results.new.map(single => "new {single.defect} {single.reason.name}")
   unmatched = results.unmatched.map(
@@ -32,7 +38,7 @@ const apart = "new 0 no_counterpart, unmatched older 0 no_counterpart"
 test "a pair has its change in depth" {
   older = [pit(5.0, depth: 20), pit(35.0, depth: 30)]
   newer = [pit(105.1, depth: 32.5), pit(135.7, depth: 28)]
-  expect compare(older, newer, line(), Reach {}).paired.map(pair => pair.depth_change) == [12.5, -2]
+  expect compared(older, newer).paired.map(pair => pair.depth_change) == [12.5, -2]
 }
 
 test "the reach along the pipe is measured once slip is taken out" {
@@ -73,6 +79,21 @@ test "of two rivals the nearer is paired" {
   expect outcome([pit(5.0), pit(5.2)], [pit(105.1)]) == "0=0, unmatched older 1 counterpart_taken"
 }
 
+test "a pair by hand may be out of reach, or outside the alignment" {
+  older = [pit(each(-1.0, 5.0, 41.0), "12:00")]
+  newer = [pit(each(99.0, 135.7, 141.0), "6:00")]
+  expect outcome(older, newer, given: [(0, 0)]) == "0=0"
+}
+
+test "a defect whose counterpart was paired by hand has lost it" {
+  expect outcome([pit(5.0), pit(35.0)], [pit(105.1), pit(135.7)], given: [(0, 1)])
+    == "0=1, new 0 counterpart_taken, unmatched older 1 counterpart_taken"
+}
+
+test "the rivals of a pair by hand are paired among themselves" {
+  expect outcome([pit(5.0), pit(5.1)], [pit(105.1), pit(105.2)], given: [(1, 0)]) == "0=1, 1=0"
+}
+
 // Tenths of a metre from the weld at which the replacement starts, so that pits crowd around it.
 type Tenths = Int where -8 <= it <= 3
 
@@ -86,7 +107,7 @@ test "crowded defects each appear once, and no possible pair is left over" (
 ) {
   older = pits_near(20.0, before)
   newer = pits_near(120.4, after)
-  results = compare(older, newer, line(), Reach {})
+  results = compared(older, newer)
   singles = results.new + results.unmatched
   left_older = singles.filter(single => single.run == :older).map(single => single.defect)
   left_newer = singles.filter(single => single.run == :newer).map(single => single.defect)
@@ -110,4 +131,41 @@ fn are_within_reach(older: Defect, newer: Defect) -> Bool {
     and newer.distance < 120.4
     and (100.0 + F64(older.distance) * 1.02 - F64(newer.distance)).abs() < 0.3005
     and (turn <= 60 or turn >= 660)
+}
+
+// With pits named by their indexes, pairs can be compared though other pits have been taken out.
+fn named(pits: [Defect]) -> List<Defect> {
+  List.filled_by(pits.size, at => Defect { ..pits[at], id: "{at}" })
+}
+
+fn paired_ids(older: [Defect], newer: [Defect], given: [(Size, Size)] = []) -> List<(Text, Text)> {
+  compared(older, newer, given).paired.map(pair => (older[pair.older].id, newer[pair.newer].id))
+}
+
+// These clock positions are close enough for most pits to be rivals, and for costs to tie.
+type HalfHours = Int where 0 <= it <= 3
+
+fn rivals_near(weld: F64, spots: [(Tenths, HalfHours)]) -> List<Defect> {
+  named(pits_near(weld, spots.map(((tenths, half_hours)) => (tenths, half_hours * 30))))
+}
+
+test "the rest are paired as if the pairs by hand weren't there" (
+  before: List<(Tenths, HalfHours)>,
+  after: List<(Tenths, HalfHours)>,
+  picks: List<(u8, u8)>,
+) {
+  older = rivals_near(10.0, before + [(0, 0)])
+  newer = rivals_near(110.2, after + [(0, 0)])
+  var given = List<(Size, Size)>()
+  for pick in picks {
+    (from, to) = (Int(pick.0) % older.size, Int(pick.1) % newer.size)
+    if not given.any(other => other.0 == from or other.1 == to) { given.push((from, to)) }
+  }
+
+  given_ids = given.map(((from, to)) => (older[from].id, newer[to].id))
+  rest = paired_ids(
+    older.filter(defect => not given_ids.any(ids => ids.0 == defect.id)),
+    newer.filter(defect => not given_ids.any(ids => ids.1 == defect.id)),
+  )
+  expect paired_ids(older, newer, given).sorted() == (given_ids + rest).sorted()
 }
