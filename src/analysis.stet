@@ -3,6 +3,7 @@ import ./alignment { Alignment, Match, Odometry, Span }
 import ./comparison { Reach, Results }
 import ./digs
 import ./forecast { Outlook }
+import ./hand_pairs
 import ./tally { Tally }
 import ./weld_search
 
@@ -10,6 +11,7 @@ pub data Settings {
   odometry: Odometry = Odometry {},
   reach: Reach = Reach {},
   repairs: List<Span> = [],
+  pairs: List<hand_pairs.Ids> = [],
   outlook: Outlook? = none,
 }
 
@@ -44,7 +46,7 @@ pub fn analyze(take older: Tally, take newer: Tally, settings: Settings) -> Anal
       result.newer.defects,
       result.alignment,
       settings.reach,
-      List.filled(result.older.defects.size, none),
+      hand_pairs.partners(settings.pairs, result.older.defects, result.newer.defects),
     )
   }
 
@@ -83,6 +85,7 @@ pub fn analyze(take older: Tally, take newer: Tally, settings: Settings) -> Anal
     }
   }
 
+  by_hand = hand_pairs.partners(settings.pairs, older.defects, newer.defects)
   found = weld_search.find(older, newer, settings.odometry)
 
   // Any two lines have a few sections in common, so a weak alignment has to cover half of a run.
@@ -90,7 +93,7 @@ pub fn analyze(take older: Tally, take newer: Tally, settings: Settings) -> Anal
   if not found.is_convincing and not covers_half { fail NoAlignment {} }
 
   aligned = Alignment(older.welds, newer.welds, found.matches, settings.odometry, settings.repairs)
-  by_hand: List<Size?> = List.filled(older.defects.size, none)
+  hand_pairs.refuse_replaced(by_hand, older.defects, newer.defects, aligned, settings.repairs)
   results = comparison.compare(older.defects, newer.defects, aligned, settings.reach, by_hand)
   to_dig = settings.outlook.map(outlook => {
     pits = forecast.due(older.defects, newer.defects, results, outlook)

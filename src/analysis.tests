@@ -87,7 +87,13 @@ test "any tallies and settings keep the welds in order" (
 ) {
   older = tally_from(in_both + only_older, defects)
   newer = tally_from(in_both + only_newer, defects)
-  matches = analyze(older, newer, settings).alignment.matches catch NoAlignment(_) { return }
+
+  // Drawn pairs would nearly always be refused, before any welds were matched.
+  outcome = analyze(older, newer, Settings { ..settings, pairs: [] }) catch NoAlignment(_) {
+    return
+  }
+
+  matches = outcome.alignment.matches
   for at in 1..matches.size {
     expect matches[at - 1].older < matches[at].older and matches[at - 1].newer < matches[at].newer
   }

@@ -1,6 +1,6 @@
 // Finds the defects that the engineer has paired by id, and refuses pairs that can't be made.
-import ./alignment { Run }
-import ./tally { Defect }
+import ./alignment { Alignment, Run, Span }
+import ./tally { Defect, Distance }
 
 // An id from the older run, and one from the newer.
 pub type Ids = (Text, Text)
@@ -9,6 +9,7 @@ pub table Problem | message: Str {
   no_defect       | "fits no defect"
   several_defects | "fits several defects"
   two_partners    | "is given two different partners"
+  replaced_pipe   | "is in replaced pipe, where nothing can be paired"
 }
 
 // `run` says which of the two ids is at fault.
@@ -69,5 +70,35 @@ fn only_fit(fit: Fit?, ids: Ids, run: Run) -> Size {
     some(:one(at)) => at
     some(:several) => fail Refused { ids, run, problem: :several_defects }
     none => fail Refused { ids, run, problem: :no_defect }
+  }
+}
+
+// The engineer can overrule the tolerances, but a pit doesn't outlast its pipe.
+pub fn refuse_replaced(
+  by_hand: [Size?],
+  older: [Defect],
+  newer: [Defect],
+  aligned: Alignment,
+  repairs: [Span],
+) {
+  for from, given in by_hand {
+    to = given else continue
+    ids = (older[from].id, newer[to].id)
+    if aligned.locate(:older, older[from].distance) is :replaced {
+      fail Refused { ids, run: :older, problem: :replaced_pipe }
+    }
+
+    if is_new_pipe(newer[to].distance, aligned, repairs) {
+      fail Refused { ids, run: :newer, problem: :replaced_pipe }
+    }
+  }
+}
+
+// Outside the alignment no stretch is marked, but the records still say which pipe is new.
+fn is_new_pipe(distance: Distance, aligned: Alignment, repairs: [Span]) -> Bool {
+  match aligned.locate(:newer, distance) {
+    :original(_) => false
+    :replaced => true
+    :outside => repairs.any(repair => repair.start <= distance <= repair.end)
   }
 }

@@ -6,8 +6,11 @@ import ./alignment { Odometry, Slip, Span, Tolerance }
 import ./analysis { Analysis, Settings }
 import ./comparison { Minutes, Reach }
 import ./forecast { Horizon, Interval, MinRate, Outlook, Share }
+import ./hand_pairs
 import ./report { Listing }
 import ./tally { Tally }
+
+type Id = Text where not it.is_empty(), "needs an id on each side of its ="
 
 // Aligns two inspection tallies of one pipeline by their welds, and pairs their corrosion pits.
 data Options {
@@ -15,6 +18,7 @@ data Options {
   newer: cli.File,                    // the later run's tally
   csv: Listing?,                      // print just this list, as CSV
   replaced: List<Span>,               // pipe that's known to be new, by the later run's distances
+  pair: List<(Id, Id)>,               // two defects that are one pit, whatever the tolerances
   axial_tolerance: Tolerance = 0.3,   // how far a pit may seem to move along the pipe
   clock_tolerance: Minutes = 60,      // how far a pit may seem to move around the pipe
   length_tolerance: Tolerance = 0.1,  // how far a section's length may differ, apart from slip
@@ -38,6 +42,7 @@ Options is cli.Cli {
   newer as "NEW",
   csv as "--csv LIST",
   replaced as "--replaced FROM..TO",
+  pair as "--pair OLD_ID=NEW_ID",
   axial_tolerance as "--axial-tolerance METRES",
   clock_tolerance as "--clock-tolerance MINUTES",
   length_tolerance as "--length-tolerance METRES",
@@ -55,6 +60,7 @@ fn Options.settings(self) -> Settings {
     odometry: Odometry { tolerance: @length_tolerance, max_slip: @max_slip },
     reach: Reach { axial: @axial_tolerance, clock: @clock_tolerance },
     repairs: @replaced,
+    pairs: @pair.map(((older, newer)) => (older, newer)),  // as plain Texts
     outlook: @outlook(),
   }
 }
@@ -101,11 +107,17 @@ fn read_tally(file: cli.File, ignored: [Text]) -> Tally {
 fn analyze_files(options: Options) -> Analysis {
   older = read_tally(options.older, options.ignore)
   newer = read_tally(options.newer, options.ignore)
-  analysis.analyze(older, newer, options.settings()) catch _ {
-    fail Failure {
-      exit_code: not_aligned,
-      message: "the weld patterns don't match. Check that the runs are of one line, in the same "
-        + "direction and units, or raise --max-slip",
+  analysis.analyze(older, newer, options.settings()) catch e {
+    fail match e {
+      hand_pairs.Refused(pair) => Failure {
+        exit_code: bad_input,
+        message: "--pair {pair.message()}",
+      }
+      analysis.NoAlignment(_) => Failure {
+        exit_code: not_aligned,
+        message: "the weld patterns don't match. Check that the runs are of one line, in the same "
+          + "direction and units, or raise --max-slip",
+      }
     }
   }
 }

@@ -518,3 +518,70 @@ test "pits that lost their counterpart, or lie outside the alignment, are listed
     ])
   })
 }
+
+const paired_header =
+  "old_id,old_distance,old_clock,old_depth,new_id,new_distance,new_clock,new_depth,depth_change\n"
+
+fn printed_pairs(rows: [Text]) -> CommandResult {
+  CommandResult { stdout: paired_header + rows.map(row => "{row}\n").join("") }
+}
+
+test "a pair by hand needn't be within the tolerances, and counts once" with scenarios {
+  with_examples(() => {
+    result = with_pits(
+      "--pair A2=B2 --pair A2=B2 --csv paired",
+      ["A1 4.200 11:50 18", "A2 30.050 6:00 25", "A3 75.400 3:15 10"],
+      ["B1 6.260 12:10 31", "B2 33.100 8:30 31", "B3 78.150 3:15 12"],
+    )
+    expect result == printed_pairs([
+      "A1,4.200,11:50,18.00,B1,6.260,12:10,31.00,13.00",
+      "A2,30.050,6:00,25.00,B2,33.100,8:30,31.00,6.00",
+      "A3,75.400,3:15,10.00,B3,78.150,3:15,12.00,2.00",
+    ])
+  })
+}
+
+test "a pair needs an id on each side of an =" with scenarios {
+  with_examples(() => {
+    expect run_command("old new --pair A1=")
+      == refused(2, "--pair: needs an id on each side of its = (see --help)")
+    for value in ["A1", "=B1", "=", "''"] {
+      expect run_command("old new --pair {value}")
+        == refused(2, "--pair takes NAME=VALUE (see --help)")
+    }
+  })
+}
+
+fn refused_as_replaced(pair: Str, run: Str, id: Str) -> CommandResult {
+  refused(
+    2,
+    "--pair {pair}: in the {run} run, \"{id}\" is in replaced pipe, where nothing can be paired",
+  )
+}
+
+test "a pair by hand is refused if either defect is in replaced pipe" with scenarios {
+  command = "old new {each("", "--csv welds", "--years 7")} --pair"
+  with_examples(() => {
+    expect run_command("{command} A3=B3") == refused_as_replaced("A3=B3", "old", "A3")
+    expect run_command("{command} A3=B4") == refused_as_replaced("A3=B4", "old", "A3")
+    expect run_command("{command} A4=B3") == refused_as_replaced("A4=B3", "new", "B3")
+    expect run_command("{command} A1=B1 --replaced 10..11")
+      == refused_as_replaced("A1=B1", "old", "A1")
+  })
+}
+
+test "a repair from the records stops a pair by hand outside the alignment too" with scenarios {
+  older: List<Text> = ["A1 95.000 4:00 41"]
+  newer: List<Text> = ["B1 97.950 4:10 62"]
+  with_examples(() => {
+    for repair in ["97..99", "90..97.95", "97.95..99"] {
+      expect with_pits("--pair A1=B1 --replaced {repair}", older, newer)
+        == refused_as_replaced("A1=B1", "new", "B1")
+    }
+
+    for repair in ["90..97.949", "97.951..99"] {
+      expect with_pits("--pair A1=B1 --replaced {repair} --csv paired", older, newer)
+        == printed_pairs(["A1,95.000,4:00,41.00,B1,97.950,4:10,62.00,21.00"])
+    }
+  })
+}
