@@ -585,3 +585,108 @@ test "a repair from the records stops a pair by hand outside the alignment too" 
     }
   })
 }
+
+// Left alone, these are paired in order, which hides how fast B2 has grown.
+const older_rivals: List<Text> = ["A1 5.000 6:00 20", "A2 5.280 6:00 55", "A3 30.050 6:00 25"]
+const newer_rivals: List<Text> = ["B1 6.770 6:00 12", "B2 7.050 6:00 58", "B3 32.330 6:10 25"]
+
+test "a pair by hand is reported like any other, and gives its pit's rate" with scenarios {
+  with_examples(() => {
+    expect with_pits("--pair A1=B2 --years 7", older_rivals, newer_rivals) == CommandResult {
+      stdout: """
+        Matched welds: 8 (the old run has 9, the new run 10)
+        Defects that have grown: 1
+
+        Paired defects: 2
+        old_id  old_distance  old_clock  old_depth  new_id  new_distance  new_clock  new_depth  depth_change
+        A1             5.000       6:00      20.00  B2             7.050       6:00      58.00         38.00
+        A3            30.050       6:00      25.00  B3            32.330       6:10      25.00          0.00
+
+        New defects: 1
+        run  id  distance  clock  depth  reason
+        new  B1     6.770   6:00  12.00  counterpart_taken
+
+        Unmatched defects: 1
+        run  id  distance  clock  depth  reason
+        old  A2     5.280   6:00  55.00  counterpart_taken
+
+        Replaced stretches: 1
+        old_start  old_end  new_start  new_end
+           45.700   57.600     48.160   60.180
+
+        Defects to dig: 1
+        dig  run  id  reason  weld_id  offset  distance  clock  depth  rate  years_left
+          1  new  B2  paired  G1        5.050     7.050   6:00  58.00  5.43         2.2
+
+        """,
+    }
+  })
+}
+
+test "both runs may use the same ids, and the rest are paired among themselves" with scenarios {
+  with_examples(() => {
+    result = with_pits(
+      "--pair 1=2 --csv paired",
+      ["1 5.000 6:00 20", "2 5.100 6:20 40"],
+      ["1 7.050 6:00 43", "2 7.150 6:20 29"],
+    )
+    expect result == printed_pairs([
+      "1,5.000,6:00,20.00,2,7.150,6:20,29.00,9.00",
+      "2,5.100,6:20,40.00,1,7.050,6:00,43.00,3.00",
+    ])
+  })
+}
+
+test "a weld's id, a shared id and an id with two partners are refused by name" with scenarios {
+  with_examples(() => {
+    expect with_pits("--pair A1=G2", older_rivals, newer_rivals)
+      == refused(2, `--pair A1=G2: in the new run, "G2" fits no defect`)
+    expect with_pits("--pair A1=B2", older_rivals + ["A1 75.400 3:15 10"], newer_rivals)
+      == refused(2, `--pair A1=B2: in the old run, "A1" fits several defects`)
+    expect with_pits("--pair A1=B2 --pair A2=B2", older_rivals, newer_rivals)
+      == refused(2, `--pair A2=B2: in the new run, "B2" is given two different partners`)
+  })
+}
+
+test "a defect may be paired by an id that a weld has too" with scenarios {
+  with_examples(() => {
+    expect with_pits("--pair W20=G2 --csv paired", ["W20 5 6:00 20"], ["G2 33 6:00 30"])
+      == printed_pairs(["W20,5.000,6:00,20.00,G2,33.000,6:00,30.00,10.00"])
+  })
+}
+
+test "pairs whose growth ties go along the line, whatever the options' order" with scenarios {
+  options = each("--pair A1=B3 --pair A3=B1", "--pair A3=B1 --pair A1=B3")
+  with_examples(() => {
+    result = with_pits(
+      "{options} --csv paired",
+      ["A1 5.000 6:00 20", "A2 30.050 6:00 20", "A3 75.400 6:00 20"],
+      ["B1 7.050 6:00 30", "B2 32.330 6:00 30", "B3 78.150 6:00 30"],
+    )
+    expect result == printed_pairs([
+      "A1,5.000,6:00,20.00,B3,78.150,6:00,30.00,10.00",
+      "A2,30.050,6:00,20.00,B2,32.330,6:00,30.00,10.00",
+      "A3,75.400,6:00,20.00,B1,7.050,6:00,30.00,10.00",
+    ])
+  })
+}
+
+test "a pair by hand changes no weld, replaced stretch or warning" with scenarios {
+  command = "old new --csv {each("welds", "replaced")}"
+  with_examples(() => {
+    expect run_command("{command} --pair A1=B4") == run_command(command)
+
+    write_file("old", even_tally(20, []) + "P1,30,pit,6:00,20\n")
+    write_file("new", even_tally(20, []) + "Q1,42,pit,6:00,55\n")
+    result = run_command("{command} --pair P1=Q1")
+    expect result == run_command(command) and result.stderr.contains("warning")
+  })
+}
+
+test "a bad id is refused even if the runs can't be aligned" with scenarios {
+  with_examples(() => {
+    expect run_command("old new --max-slip 0 --pair A1=B1").exit_code == 1
+    expect run_command("old new --max-slip 0 --pair A1=B9")
+      == refused(2, `--pair A1=B9: in the new run, "B9" fits no defect`)
+  })
+}
