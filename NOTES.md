@@ -7,6 +7,11 @@
 - **Is a newer defect outside the alignment in replaced pipe, if `--replaced` names its place?** For
   `--pair` it is, ends included, so the pair is refused. An older defect outside the alignment has
   no place by the newer run's odometer, so `--replaced` doesn't stop its pair.
+- **Should a CSV row with an id such as `B=2` be in quotes?** The ticket's fourth case has it bare,
+  but it has always been quoted, and answers without `--pair` have to stay as they were. So it's
+  bare only if there's a `--pair`, each `=` follows a letter or a digit, and the rest of the row is
+  ASCII letters, digits, spaces, `.`, `:` and `_`. A CSV reader gets the same cells either way, so
+  one rule for both would be simpler.
 
 ## Rules that must always hold
 1. Matched welds keep the same order in both runs, and no weld is matched twice.

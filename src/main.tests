@@ -690,3 +690,32 @@ test "a bad id is refused even if the runs can't be aligned" with scenarios {
       == refused(2, `--pair A1=B9: in the new run, "B9" fits no defect`)
   })
 }
+
+test "a pair may name a line, have a second =, and lie outside the alignment" with scenarios {
+  older = tally_with_pits(older_example.utf8_lossy(), ["A1 30.050 6:00 48"])
+  newer = tally_with_pits(newer_example.utf8_lossy(), ["B1 33.100 8:30 50", "B=2 97.950 4:10 62"])
+  with_examples(() => {
+    write_file("old", older + "\n,95.000,corrosion,4:00,41")
+    write_file("new", newer)
+    expect run_command("old new --pair 'line 13=B=2' --pair A1=B1 --years 7 --csv digs")
+      == printed_digs(["1,new,B=2,paired,G10,2.930,97.950,4:10,62.00,3.00,2.6"])
+  })
+}
+
+test "a row with an = in an id loses its quotes only with --pair" with scenarios {
+  with_examples(() => {
+    write_file("new", concat([newer_example, "B=5,90,pit,1:00,5\n"]))
+    expect run_command("old new --csv new").stdout.lines()[3]
+      == `"new","B=5","90.000","1:00","5.00","no_counterpart"`
+    expect run_command("old new --csv new --pair A1=B1").stdout.lines()[3]
+      == "new,B=5,90.000,1:00,5.00,no_counterpart"
+  })
+}
+
+test "with --pair, an id still can't become a formula" with scenarios {
+  id = each("=1", "=B=1", "+B=1", "-B=1", "@B=1", "B =1", "B;=1", "B=1;=1", "B=1\t=1", "B==1")
+  with_examples(() => {
+    write_file("new", concat([newer_example, "{id},90,pit,1:00,5\n"]))
+    expect run_command("old new --csv new --pair A1=B1") == run_command("old new --csv new")
+  })
+}
