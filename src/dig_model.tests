@@ -3,6 +3,7 @@ import csv
 import ./analysis { Analysis, Settings }
 import ./clock
 import ./forecast { Outlook, YearsLeft }
+import ./hand_pairs { Ids, Refused }
 import ./report
 import ./samples { welds_at }
 import ./tally { Defect, Depth, Metres, Percent, Tally }
@@ -145,9 +146,9 @@ fn model_rows(outcome: Analysis, outlook: Outlook) -> List<Text> {
   rows
 }
 
-fn check_against_model(sightings: [Sighting], outlook: Outlook) {
+fn check_against_model(sightings: [Sighting], outlook: Outlook, pairs: [Ids] = []) {
   (older, newer) = tallies(sightings)
-  outcome = analysis.analyze(older, newer, Settings { outlook })
+  outcome = analysis.analyze(older, newer, Settings { outlook, pairs })
   printed = csv.rows(report.csv_text(outcome, :digs), ',')
   expect printed[1..].map(cells => cells.join(",")) == model_rows(outcome, outlook)
 }
@@ -189,4 +190,49 @@ test "more cautious options take no pit off the list" (
 
   kept = listed(older, newer, cautious).map(((run, id, _)) => (run, id))
   for (run, id, _) in listed(older, newer, usual) { expect kept.has((run, id)) }
+}
+
+// Pairs of drawn defects, with none in two of them.
+fn picked(older: [Defect], newer: [Defect], picks: [(u8, u8)]) -> List<Ids> {
+  var pairs = List<Ids>()
+  if older.is_empty() or newer.is_empty() { return pairs }
+  for (from, to) in picks {
+    ids = (older[Int(from) % older.size].id, newer[Int(to) % newer.size].id)
+    if not pairs.any(other => other.0 == ids.0 or other.1 == ids.1) { pairs.push(ids) }
+  }
+
+  pairs
+}
+
+test "pairs by hand are all reported and forecast, in any order" (
+  sightings: List<Sighting>,
+  picks: List<(u8, u8)>,
+) {
+  (older, newer) = tallies(sightings)
+  pairs = picked(
+    older.defects.filter(defect => not (9 <= defect.distance <= 15)),
+    newer.defects.filter(defect => not (10 <= defect.distance <= 16)),
+    picks,
+  )
+  outlook = Outlook { years: 7 }
+  check_against_model(sightings, outlook, pairs)
+
+  outcome = analysis.analyze(older, newer, Settings { outlook, pairs })
+  printed = csv.rows(report.csv_text(outcome, :paired), ',').map(cells => (cells[0], cells[4]))
+  expect pairs.all(ids => printed.has(ids))
+
+  reordered = Settings { outlook, pairs: pairs.reversed() + pairs.first_items(1) }
+  expect report.text(analysis.analyze(older, newer, reordered)) == report.text(outcome)
+}
+
+test "a pair by hand is refused just if a defect is in the replaced section or on its welds" {
+  (from, to) = (each(-2, 8, 9, 12, 15, 16, 28), each(-2, 8, 9, 12, 15, 16, 28))
+  (older, _) = tallies([Sighting { spot: from, third: 0, level: :deep, seen_by: :older }])
+  (_, newer) = tallies([Sighting { spot: to, third: 1, level: :deep, seen_by: :newer }])
+  settings = Settings { pairs: [("P0", "P0")] }
+  if 9 <= from <= 15 or 9 <= to <= 15 {
+    expect analysis.analyze(older, newer, settings) fails Refused { problem: :replaced_pipe, .. }
+  } else {
+    expect analysis.analyze(older, newer, settings).results.paired.size == 1
+  }
 }
