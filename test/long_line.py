@@ -101,3 +101,14 @@ assert sorted((row["run"], row["id"]) for row in digs) == sorted(due), "the wron
 placed = {(row["dig"], row["weld_id"]) for row in digs if row["weld_id"]}
 assert len(placed) == len(dict(placed)) == len({weld for _, weld in placed}), "not a dig to a weld"
 print(f"{len(digs)} pits in {digs[-1]['dig']} digs")
+
+# An engineer puts every wrong pair right, and confirms many of the others.
+gone = {(row["run"], row["id"]) for row in singles if row["reason"] == "replaced_pipe"}
+wrong = [row["new_id"] for row in paired if row["old_id"] != row["new_id"]]
+confirmed = [row["new_id"] for row in paired[::10]]
+by_hand = [name for name in wrong + confirmed if ("old", name) not in gone]
+corrected = listing("paired", *(f"--pair={name}={name}" for name in by_hand))
+now_right = {row["new_id"] for row in corrected if row["old_id"] == row["new_id"]}
+assert now_right >= set(by_hand), "a pair by hand is missing"
+assert len(now_right) >= right + len(set(wrong) & set(by_hand)), "a right pair was lost"
+print(f"{len(by_hand)} pairs by hand leave {len(corrected) - len(now_right)} wrong")
