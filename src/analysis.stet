@@ -50,6 +50,24 @@ pub fn analyze(take older: Tally, take newer: Tally, settings: Settings) -> Anal
     )
   }
 
+  // Every pair that was given is in the results.
+  claim if succeeds {
+    every ids in settings.pairs {
+      any pair in result.results.paired {
+        result.older.defects[pair.older].id == ids.0
+          and result.newer.defects[pair.newer].id == ids.1
+      }
+    }
+  }
+
+  // No pair, by hand or not, has a defect in replaced pipe.
+  claim if succeeds {
+    every pair in result.results.paired {
+      not result.alignment.is_replaced_at(:older, result.older.defects[pair.older].distance)
+        and not result.alignment.is_replaced_at(:newer, result.newer.defects[pair.newer].distance)
+    }
+  }
+
   // No pair has its newer defect in a repair that the records give.
   claim if succeeds {
     every pair in result.results.paired {
