@@ -109,6 +109,15 @@ pub fn partners(pairs: [Ids], older: [Defect], newer: [Defect]) -> List<Size?> {
   of_older
 }
 
+// Neither the order of the pairs nor their repeats change the partners.
+pub proof fn order_is_ignored(some_order: [Ids], another: [Ids], older: [Defect], newer: [Defect]) {
+  require every ids in some_order { another.has(ids) }
+  require every ids in another { some_order.has(ids) }
+
+  claim (partners(some_order, older, newer) catch _ { none })
+    == (partners(another, older, newer) catch _ { none })
+}
+
 type Fit = one(Size) | several
 
 // Which defects have each of these ids. One that no defect has is left out.
