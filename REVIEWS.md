@@ -88,3 +88,102 @@ These are as the documents say, but each was tried and could hurt. None gives a 
 - Malformed `--pair` values and options, `line N` after blank lines, CR LF, UTF-16, a tally twice
   over, a run against itself, pipes, a link and a full disk. Each was read rightly or refused.
 - 100,000 sections of six kinds took 2 to 7 s, and up to 23 s for two different lines.
+
+## 2027-01-09, second review, at 0caff4b
+Three more bugs, all in matching welds, and all with exit code 0 and no warning. The three above
+weren't tried again. Tallies and the command are as above, and a valve is `,DISTANCE,valve,,`. This
+gives the welds of a line with a clear pattern, whose sections are 11.50 to 12.50 m, read exactly:
+
+    def welds(sections, seed):   # welds(5000, 1) starts 0, 11.91, 24.06, 35.87
+        cm = [0]
+        for _ in range(sections):
+            seed = seed * 16807 % 2147483647
+            cm.append(cm[-1] + 1150 + seed % 101)
+        return [at / 100 for at in cm]
+
+### Bug 4: if one run covers a short part of a long line, one missed weld puts it kilometres out
+    old welds  w = welds(5000, 1)
+    new welds  w[916] to w[956], each less 10986.05 so that they start at 0. w[926] is missed.
+    old pits   A1 5000 75%, A2 10991.05 20%
+    new pits   B1 5 55%
+
+**Right:** 40 welds matched and nothing replaced (NOTES.md, rule 8). A2 pairs with B1, and A1 is
+outside the alignment, and on the dig list with 0.0 years left. With no weld missed, the program
+matches all 41 and gives that dig list.
+
+**Got:** 24 welds matched, five of them 11 km out, and 47.780 to 11249.890 replaced. A1 and A2 are
+`replaced_pipe`, so the 75% pit is off the dig list, in pipe that the newer tool never went through.
+
+With those 40 sections cut from 100 places on that line, and the eleventh weld missed:
+- If the short run is the newer, none was matched in full, and most lost 21 of the 40 welds. Two had
+  wrong welds with no warning, and 97 had the warning.
+- If it's the older, two were refused, and 24 had wrong welds with no warning, as from w[2644].
+
+All were right with no weld missed, and with runs of 100 or 200 sections. But with slip and 2% of
+welds missed, 1 of 40 newer runs of 200 sections, on a line of 10,000, had five welds 74 km out.
+
+### Bug 5: one valve shifts even pipe that two shared valves and the odometers have settled
+Both runs have the same 46 welds, at 0, 12, 24 and so on to 540. The line has a valve every 120 m
+from 30. The older tool missed the one at 150, and the newer those at 30 and 270.
+
+    old valves  30 270 390 510
+    new valves  150 390 510
+    old pits    A1 54 55%, A2 174 20%, A3 222 75%
+    new pits    B1 54 56%, B2 174 55%
+
+**Right:** 46 welds matched and nothing replaced, with A3 and B2 to dig. NOTES.md says that while
+the lengths agree, one valve doesn't shift settled pipe, and it takes two. Only 30 and 150 speak for
+a shift, since the newer valve at 390 is already the older one at 390. The program gets it right if
+the older run's valve at 270 is left out.
+
+**Got:** 36 welds matched, the first 13 of them 120 m out, and 144.000 to 276.000 replaced. A1 is
+paired with B2 at no growth, and A3 is `replaced_pipe`. So neither due pit is listed, and B1 is.
+
+It needs evenly spaced valves. With one every 40 sections, of which each tool saw 80%, 9 of 200
+unchanged lines were shifted with no warning, by this or by the first question below. With the
+valves at uneven places, none was.
+
+### Bug 6: a short older run is often aligned with a different pipeline, with no warning
+    old welds  welds(20, 1009)
+    new welds  welds(5000, 1)
+    old pits   A1 6 55%
+    new pits   B1 45735.17 55%
+
+**Right:** a refusal or the warning, since the two have no pipe in common. NOTES.md gives one or the
+other to an alignment that could be chance, and README.md says that a pattern "nearly always shows
+it" if the files aren't of one line. With the files swapped, it does warn.
+
+**Got:** all 21 welds matched, from 45729.170 on. A1 is paired with B1 at no growth, and nothing is
+listed to dig. For seeds 1000 to 1099, this many passed with no warning:
+
+| Sections in the short run | In the long run | Short run is older | Short run is newer |
+|-|-|-|-|
+| 10 | 100 | 16 | 0 |
+| 10 | 1,000 | 55 | 1 |
+| 20 | 1,000 | 11 | 0 |
+| 20 | 5,000 | 32 | 0 |
+| 30 | 5,000 | 9 | 0 |
+
+### For the owner to decide
+The documents allow these, but each was tried and could hurt.
+- **Should evenly spaced valves outvote runs whose welds agree from end to end?** Both runs have
+  sixty 12 m sections from 0, with old valves at 30, 150, 270 and 510, and new ones at 150, 270, 390
+  and 630. Two valves agree, but four do once shifted, so all is 120 m out, with no warning.
+- **Should three slips condemn all the even pipe between them?** Take 300 sections of 12 m, with
+  valves in sections 2 and 297, counting from 0. If the newer tool reads sections 100, 150 and 200
+  as 10 m, then 1,212 m counts as replaced, with no warning, so its older pits can't be on the dig
+  list. With no valves, five such slips in sixty sections get the runs refused, unless `--max-slip`
+  is raised. Four can shift most of a line, with the warning.
+- **Should there be a warning if the files seem to be the wrong way round?** Pits that grew from 20%
+  to 55% and from 25% to 60% then show as -35.00, and nothing is listed to dig.
+- Three or more welds missed in a row near the start of a run can leave a dozen welds there
+  unmatched. Their pits are `outside_alignment`, so that's seen, and they can be paired by hand.
+
+### What was tried
+- About 15,000 simulated lines, in cases that the first review doesn't list: a short run against a
+  long one, unrelated and reversed short runs, rows of missed welds, valves that one tool missed,
+  rows of very short pieces, steady slip up to 9%, and very tight or loose options.
+- Crowded pits. 10,000 in one section, or 100,000 in 3 km, paired in under 3 s.
+- 100,000 sections with up to 1,000 repairs, or 300 sudden slips, took 2 to 15 s.
+- CR alone as a line ending, a NUL, a Ctrl-Z, a repeated header, ditto marks in ids and remarks,
+  clocks and depths at their bounds, and odd `--replaced` ranges. Each was read rightly or refused.
