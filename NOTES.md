@@ -1,17 +1,7 @@
 # Notes
 
 ## Open questions about the spec
-- **May `--pair` name a defect in replaced pipe?** No, it's refused with exit code 2. The ticket
-  doesn't list that refusal, but rules 2 and 10 forbid the pair, and rule 12 forbids leaving it out.
-  So an engineer can't overrule a stretch that was wrongly marked as replaced.
-- **Is a newer defect outside the alignment in replaced pipe, if `--replaced` names its place?** For
-  `--pair` it is, ends included, so the pair is refused. An older defect outside the alignment has
-  no place by the newer run's odometer, so `--replaced` doesn't stop its pair.
-- **Should a CSV row with an id such as `B=2` be in quotes?** The ticket's fourth case has it bare,
-  but it has always been quoted, and answers without `--pair` have to stay as they were. So it's
-  bare only if there's a `--pair`, each `=` follows a letter or a digit, and the rest of the row is
-  ASCII letters, digits, spaces, `.`, `:` and `_`. A CSV reader gets the same cells either way, so
-  one rule for both would be simpler.
+None.
 
 ## Rules that must always hold
 1. Matched welds keep the same order in both runs, and no weld is matched twice.
@@ -100,7 +90,8 @@
 - A quoted cell may have line breaks, but it's refused if it seems to hold a row of the tally.
 - A decimal comma is accepted only between semicolons. A file that isn't UTF-8 is read as Latin-1.
 - In CSV output, an id that a spreadsheet would run as a formula gets a leading `'`.
-- A CSV row that has a negative number, such as an offset, has all its cells in quotes.
+- A CSV row has all its cells in quotes if it has a negative number, such as an offset, or an id
+  such as `B=2`. The options make no difference to that.
 - A pair's rate and years left go by its newer depth, even if the older run read it as deeper.
 - An older defect outside the alignment can be on the dig list though `--replaced` names its place,
   since its reason isn't `replaced_pipe`.
@@ -113,6 +104,8 @@
   up. Adding 0.01 to `--sizing` covers that in the depth, though not in the rate.
 - `--pair` looks only at defects, so a weld or a valve may share a defect's id. Spaces and case in
   its value count, but spaces around an id in a tally aren't part of it.
+- For `--pair`, a newer defect outside the alignment is in replaced pipe even at the very end of a
+  `--replaced` range. An older one has no place by that odometer, so no range stops its pair.
 - An older defect whose id has a `=` can't be paired by hand.
 - The ids in `--pair` are checked before the runs are aligned, and with every `--csv` list. Only one
   refusal is reported, and it's the same in any order of well-formed pairs.

@@ -65,8 +65,6 @@ fn Options.settings(self) -> Settings {
   }
 }
 
-fn Options.has_pairs(self) -> Bool { not @pair.is_empty() }
-
 // These options can't have their defaults in Options, which has to know whether they were given.
 fn Options.outlook(self) -> Outlook? {
   usual = Outlook { years: try @years }
@@ -129,7 +127,7 @@ fn run(options: Options) {
   claim if succeeds {
     any analyze_files(_) returned outcome {
       io.printed() == match options.csv {
-        some(listing) => report.csv_text(outcome, listing, options.has_pairs()).bytes
+        some(listing) => report.csv_text(outcome, listing).bytes
         none => report.text(outcome).bytes
       }
     }
@@ -144,7 +142,7 @@ fn run(options: Options) {
   }
 
   text = if options.csv is some(listing) {
-    report.csv_text(outcome, listing, bare_equals: options.has_pairs())
+    report.csv_text(outcome, listing)
   } else {
     report.text(outcome)
   }

@@ -698,17 +698,18 @@ test "a pair may name a line, have a second =, and lie outside the alignment" wi
     write_file("old", older + "\n,95.000,corrosion,4:00,41")
     write_file("new", newer)
     expect run_command("old new --pair 'line 13=B=2' --pair A1=B1 --years 7 --csv digs")
-      == printed_digs(["1,new,B=2,paired,G10,2.930,97.950,4:10,62.00,3.00,2.6"])
+      == printed_digs([
+        `"1","new","B=2","paired","G10","2.930","97.950","4:10","62.00","3.00","2.6"`,
+      ])
   })
 }
 
-test "a row with an = in an id loses its quotes only with --pair" with scenarios {
+test "a row with an = in an id is in quotes, whatever the options" with scenarios {
+  options = each("", "--pair A1=B1")
   with_examples(() => {
     write_file("new", concat([newer_example, "B=5,90,pit,1:00,5\n"]))
-    expect run_command("old new --csv new").stdout.lines()[3]
+    expect run_command("old new --csv new {options}").stdout.lines()[3]
       == `"new","B=5","90.000","1:00","5.00","no_counterpart"`
-    expect run_command("old new --csv new --pair A1=B1").stdout.lines()[3]
-      == "new,B=5,90.000,1:00,5.00,no_counterpart"
   })
 }
 

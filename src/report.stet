@@ -177,47 +177,21 @@ fn section(title: Str, take table: Table) -> Text {
 
 fn is_words(column: Str) -> Bool { column.ends_with("id") or column is "run" | "reason" }
 
-// With `bare_equals`, an id such as B=2 doesn't put its row in quotes.
-pub fn csv_text(analysis: Analysis, listing: Listing, bare_equals: Bool = false) -> Text {
-  // The header and then each row is written, once.
-  claim result == csv_lines(table_of(analysis, listing), bare_equals).join("")
-
-  csv_lines(table_of(analysis, listing), bare_equals).join("")
-}
-
-fn csv_lines(table: Table, bare_equals: Bool) -> List<Text> {
-  claim result.size == table.rows.size + 1 and result[0] == csv_line(table.header, bare_equals)
-  claim every at, row in table.rows { result[at + 1] == csv_line(row, bare_equals) }
-
-  [csv_line(table.header, bare_equals)] + table.rows.map(row => csv_line(row, bare_equals))
-}
-
 // The ids come from a vendor's file, so none may run as a formula in a spreadsheet.
-fn csv_line(cells: [Text], bare_equals: Bool) -> Text {
-  claim csv.Writer.write_row.calls.size == 1
-  claim before csv.Writer.write_row(_, written) { written == cells }
+pub fn csv_text(analysis: Analysis, listing: Listing) -> Text {
+  // The header and then each row is written, once.
+  claim csv.Writer.write_row.calls.size == table_of(analysis, listing).rows.size + 1
+  claim before csv.Writer.write_row(_, cells) {
+    table = table_of(analysis, listing)
+    ([table.header] + table.rows).get(csv.Writer.write_row.calls.size) == cells
+  }
+
   claim last csv.Writer.take_text returned result
 
-  var writer = if bare_equals and is_plain_but_for_equals(cells) {
-    csv.Writer.for_programs(',', line_ending: :lf)
-  } else {
-    csv.Writer.for_people(',', line_ending: :lf)
-  }
+  table = table_of(analysis, listing)
+  var writer = csv.Writer.for_people(',', line_ending: :lf)
+  writer.write_row(table.header)
+  for row in table.rows { writer.write_row(row) }
 
-  writer.write_row(cells)
   writer.take_text()
-}
-
-// An = that follows a letter or a digit can't start a formula, however the row is split.
-fn is_plain_but_for_equals(cells: [Text]) -> Bool {
-  for cell in cells {
-    var is_in_word = false
-    for byte in cell.bytes {
-      is_inner_equals = byte == '=' and is_in_word
-      is_in_word = byte.is_letter() or byte.is_digit()
-      if not (is_in_word or is_inner_equals or byte is ' ' | '.' | ':' | '_') { return false }
-    }
-  }
-
-  cells.any(cell => cell.has('='))
 }
