@@ -720,3 +720,90 @@ test "with --pair, an id still can't become a formula" with scenarios {
     expect run_command("old new --csv new --pair A1=B1") == run_command("old new --csv new")
   })
 }
+
+// Each is a row of that run's tally.
+data Pits { older: List<Text>, newer: List<Text> }
+
+// The number of matched welds, and the rows of two of the report's tables.
+data Findings { matched: Int, replaced: List<Text>, digs: List<Text> }
+
+fn report_on(older: [F64], newer: [F64], pits: Pits) -> CommandResult {
+  write_file("old", tally_with_welds("W", older) + pits.older.join("\n"))
+  write_file("new", tally_with_welds("G", newer) + pits.newer.join("\n"))
+  run_command("old new --years 7")
+}
+
+fn tally_with_welds(prefix: Str, welds: [F64]) -> Text {
+  var text = "id,distance,type,clock,depth\n"
+  for number, at in welds { text.add("{prefix}{number},{at.to_fixed(2)},weld,,\n") }
+  text
+}
+
+// Expects results, and no warning.
+fn findings(older: [F64], newer: [F64], pits: Pits) -> Findings {
+  result = report_on(older, newer, pits)
+  expect result.exit_code == 0 and result.stderr == ""
+  Findings {
+    matched: result.stdout.words().get(2)?.to_int() else panic("the report starts with a count"),
+    replaced: rows_under("Replaced stretches", result.stdout),
+    digs: rows_under("Defects to dig", result.stdout),
+  }
+}
+
+fn rows_under(title: Str, output: Str) -> List<Text> {
+  section = output.split_text("\n\n").first_where(part => part.starts_with(title))
+    else panic("no such section")
+  lines = section.lines()
+  lines[min(2, lines.size)..].map(line => line.words().list().join(" "))
+}
+
+test "nearly even pipe isn't called replaced for readings that are 2 cm apart" with scenarios {
+  older: List<F64> = [
+    0.00, 12.01, 24.02, 36.02, 48.04, 60.06, 72.06, 84.08, 96.10, 108.10, 120.07, 132.04, 144.00,
+    156.01, 168.01, 180.01, 192.02, 203.98, 215.99, 228.03, 239.96, 252.01, 257.01, 268.96, 280.97,
+  ]
+  newer: List<F64> = [
+    0.00, 12.01, 24.00, 36.04, 48.03, 60.06, 72.07, 84.07, 96.09, 108.10, 120.07, 132.04, 144.01,
+    156.01, 168.00, 180.01, 192.02, 204.00, 215.99, 228.04, 239.96, 252.01, 257.01, 268.96, 280.96,
+  ]
+  pits = Pits {
+    older: ["A1,30.00,pit,6:00,20", "A2,54.00,pit,6:00,75"],
+    newer: ["B1,30.00,pit,6:00,25"],
+  }
+
+  with_examples(() => {
+    expect findings(older, newer, pits) == Findings {
+      matched: 25,
+      replaced: [],
+      digs: ["1 old A2 no_counterpart G4 5.965 53.995 6:00 75.00 0.50 0.0"],
+    }
+  })
+}
+
+test "pipe with a pattern isn't called replaced for readings that are 3 cm apart" with scenarios {
+  older: List<F64> = [
+    0.00, 11.97, 23.88, 35.57, 47.67, 59.63, 71.42, 83.20, 95.36, 107.46, 119.46, 131.41, 143.62,
+    155.73, 167.77, 179.72, 191.73, 203.64, 215.57, 227.52, 239.57, 251.36, 263.12, 274.99, 287.16,
+    299.05, 311.10, 323.03, 335.17, 347.35, 359.42,
+  ]
+  newer: List<F64> = [
+    0.00, 11.95, 23.87, 35.57, 47.67, 59.63, 71.42, 83.20, 95.35, 107.46, 119.46, 131.42, 143.59,
+    155.72, 167.75, 179.74, 191.72, 203.66, 215.55, 227.54, 239.55, 251.35, 263.12, 275.00, 287.14,
+    299.07, 311.12, 323.03, 335.18, 347.34, 359.41,
+  ]
+  pits = Pits {
+    older: ["A1,185.00,pit,6:00,30", "A2,210.00,pit,6:00,72"],
+    newer: ["B1,185.02,pit,6:00,58"],
+  }
+
+  with_examples(() => {
+    expect findings(older, newer, pits) == Findings {
+      matched: 31,
+      replaced: [],
+      digs: [
+        "1 old A2 no_counterpart G17 6.339 209.999 6:00 72.00 0.50 0.0",
+        "2 new B1 paired G15 5.280 185.020 6:00 58.00 4.00 3.0",
+      ],
+    }
+  })
+}
