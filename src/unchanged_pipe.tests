@@ -1,0 +1,70 @@
+// Draws lines on which nothing was repaired, and expects every weld that both runs saw to be
+// matched with itself.
+import ./analysis { Analysis, Settings }
+import ./samples { distance_of }
+import ./surveys { Plan, Repair, simulate_runs }
+import ./tally { Tally }
+
+fn expect_all_matched(older: Tally, newer: Tally) -> Analysis {
+  outcome = analysis.analyze(older, newer, Settings {})
+  older_ids = Set.of(older.welds.map(weld => weld.id))
+  in_both = newer.welds.map(weld => weld.id).filter(id => older_ids.has(id))
+  expect outcome.alignment.matches.map(pair => older.welds[pair.older].id) == in_both
+  expect outcome.alignment.matches.map(pair => newer.welds[pair.newer].id) == in_both
+  outcome
+}
+
+fn replacements(outcome: Analysis) -> Int {
+  outcome.alignment.stretches.count(stretch => stretch.is_replaced)
+}
+
+// The same welds, at the reading that's given for each one's number and distance.
+fn reread(take run: Tally, reading: fn(Int, F64) -> F64) -> Tally {
+  for at in 0..run.welds.size {
+    run.welds[at].distance = distance_of(reading(at, F64(run.welds[at].distance)))
+  }
+
+  run
+}
+
+// These are in centimetres.
+type Spread = Int where 0 <= it <= 30
+type Misreading = Int where -3 <= it <= 3
+
+type RoughPatch = List<Misreading> where it.size <= 12
+type Place = Int where 0 <= it < 40
+
+test "a patch of rough readings isn't called replaced" (
+  seed: u16,
+  spread: Spread,
+  patch: RoughPatch,
+  place: Place,
+) {
+  plan = Plan { sections: 40, spread: F64(spread) / 100.0, jitter: 0.0, missed: 0.0 }
+  older = simulate_runs(plan, Int(seed)).0
+  newer = reread(older, (number, at) => at + F64(patch.get(number - place) else 0) / 100.0)
+  expect replacements(expect_all_matched(older, newer)) == 0
+}
+
+test "a short spell of slip isn't called replaced" (seed: u16, place: Place, is_longer: Bool) {
+  older = simulate_runs(Plan { sections: 50, short: 0.0, missed: 0.0 }, Int(seed)).0
+  slips = [0.12, 0.25, 0.08, 0.18].map(slip => if is_longer { slip } else { -slip })
+  newer = reread(older, (number, at) => at + slips.first_items(max(number - place - 3, 0)).sum())
+  expect replacements(expect_all_matched(older, newer)) == 0
+}
+
+test "the scatter of the readings isn't called replaced" {
+  set_time_limit(120s)
+  (spread, jitter) = each((0.03, 0.007), (0.1, 0.007), (0.25, 0.01))
+  plan = Plan { sections: 30, spread, jitter, missed: 0.0, max_origin: 0.0 }
+  (older, newer) = simulate_runs(plan, seed: each(0..40))
+  expect replacements(expect_all_matched(older, newer)) == 0
+}
+
+test "a rough reading beside a repair doesn't widen it" (seed: u16, error: Misreading) {
+  repairs: List<Repair> = [Repair { at: 20, removed: 1 }]
+  plan = Plan { sections: 40, short: 0.0, jitter: 0.0, missed: 0.0, repairs }
+  (older, exact) = simulate_runs(plan, Int(seed))
+  newer = reread(exact, (number, at) => if number == 20 { at + F64(error) / 50.0 } else { at })
+  expect replacements(expect_all_matched(older, newer)) == 1
+}
