@@ -19,6 +19,8 @@ None.
 11. A lower limit, or a larger sizing, minimum rate or horizon, never takes a pit off the dig list.
 12. Whenever there are results, every pair that `--pair` gave is in them.
 13. The order of the `--pair` options makes no difference to the results.
+14. Where both runs saw every weld of unchanged pipe, and agree on its lengths well within the
+    tolerances, none of it is called replaced.
 
 ## Other rules
 - Both runs go in the same direction. They may start and end at different places. They're refused if
@@ -28,6 +30,11 @@ None.
 - The pipe between two matched welds counts as replaced if its length changed by more than
   `--length-tolerance` plus `--max-slip`, or if each run has a weld there that the other lacks. So a
   severe slip, or neighbouring welds missed by different runs, shows as a replacement.
+- Lengths agree well if they're within two thirds of `--length-tolerance` once the local slip is
+  taken out, or five times the line's usual difference if that's more. So do sections that are all
+  out the same way, by no more than the options allow, between two matched welds.
+- Up to three such sections may still join a replacement that starts with a nearly whole joint,
+  since they could be new joints too. There, rule 2 outranks rule 14.
 - Beside a replacement, and where the alignment ends though both runs go on, three stretches in a
   row have to agree closely once the local slip is taken out. That's within `--length-tolerance`, or
   six times the line's usual difference if that's more. Until they do, their welds go unmatched.

@@ -1,7 +1,10 @@
-// Takes back the doubtful matches in and beside a replacement. New welds often fall within the
-// allowed slip of old ones, so there a stretch has to agree as closely as the rest of the line
-// does.
+// Decides where a replacement starts and ends, and takes back the doubtful matches in and beside
+// it. New welds often fall within the allowed slip of old ones, so there a stretch has to agree as
+// closely as the rest of the line does.
+part mending
+
 import ./alignment { Match, Odometry }
+import ./even_pipe
 import ./scoring { median }
 import ./tally { Weld }
 
@@ -27,6 +30,15 @@ const leeway = 6.0
 // The pipe between two successive matches, and its length in each run.
 data Link { from: Match, to: Match, older: F64, newer: F64 }
 
+fn Link.new(older: [Weld], newer: [Weld], from: Match, to: Match) -> Link {
+  Link {
+    from,
+    to,
+    older: F64(older[to.older].distance - older[from.older].distance).abs(),
+    newer: F64(newer[to.newer].distance - newer[from.newer].distance).abs(),
+  }
+}
+
 // `scale` is the newer odometer's metres for each of the older one's.
 fn Link.excess(self, scale: F64) -> F64 { @newer - scale * @older }
 
@@ -37,9 +49,7 @@ fn scale_of(links: [Link]) -> F64 { median(links.map(link => link.newer / link.o
 // A weld that's taken back is in both runs and matched in neither, so it joins the replacement.
 pub fn trimmed(older: [Weld], newer: [Weld], matches: [Match], odometry: Odometry) -> List<Match> {
   all_links = links_between(older, newer, matches)
-  links = all_links.filter(
-    link => not alignment.looks_replaced(older, newer, link.from, link.to, odometry)
-  )
+  links = original(older, newer, all_links, odometry)
   usual = usual_error(links) else return matches
   line = Line { links, allowance: max(F64(odometry.tolerance), leeway * usual) }
   var doubtful = line.doubtful_edges(older.size, newer.size)
@@ -57,17 +67,12 @@ pub fn trimmed(older: [Weld], newer: [Weld], matches: [Match], odometry: Odometr
 
 fn links_between(older: [Weld], newer: [Weld], matches: [Match]) -> List<Link> {
   var links = List<Link>()
-  for at in 1..matches.size {
-    (from, to) = (matches[at - 1], matches[at])
-    links.push(Link {
-      from,
-      to,
-      older: F64(older[to.older].distance - older[from.older].distance),
-      newer: F64(newer[to.newer].distance - newer[from.newer].distance),
-    })
-  }
-
+  for at in 1..matches.size { links.push(Link(older, newer, matches[at - 1], matches[at])) }
   links
+}
+
+fn original(older: [Weld], newer: [Weld], links: [Link], odometry: Odometry) -> List<Link> {
+  links.filter(link => not alignment.looks_replaced(older, newer, link.from, link.to, odometry))
 }
 
 // How far the runs differ on a stretch once slip is taken out, or none if there are too few to say.

@@ -43,7 +43,8 @@ const distinctive_mean_gain = 0.5
 // `is_convincing` is false if the matches could be chance, or rest on the odometers alone.
 pub fn find(older: Tally, newer: Tally, odometry: Odometry) -> Outcome {
   found = propose(older, newer, odometry)
-  Outcome { ..found, matches: edges.trimmed(older.welds, newer.welds, found.matches, odometry) }
+  matches = edges.mended(older.welds, newer.welds, found.matches, odometry)
+  Outcome { ..found, matches: edges.trimmed(older.welds, newer.welds, matches, odometry) }
 }
 
 fn propose(older: Tally, newer: Tally, odometry: Odometry) -> Outcome {

@@ -1,0 +1,114 @@
+// Matches the welds that the search passed over, though they agree. It goes by the precision that
+// suits most of the line, so a gap may cost it less than a few rough readings or missed welds do.
+part of edges
+
+// Lengths agree if they're within this share of the tolerance, or this many times the line's usual
+// difference. That's closer than an edge asks, or more joints that were replaced one for one would
+// pass.
+const well_within = 2.0 / 3.0
+const mending_leeway = 5.0
+
+// The runs may have missed this many welds between two matches.
+const max_missed = 3
+
+// Lengths that differ by more than this share aren't two whole joints, or two readings of one.
+const plainly_apart = 0.1
+
+// Adds to the matches, in each gap between them and beyond each end.
+pub fn mended(older: [Weld], newer: [Weld], matches: [Match], odometry: Odometry) -> List<Match> {
+  links = original(older, newer, links_between(older, newer, matches), odometry)
+  if links.is_empty() { return matches }
+  var allowance = well_within * F64(odometry.tolerance)
+  if usual_error(links) is some(usual) { allowance = max(allowance, mending_leeway * usual) }
+  runs = Runs { older, newer, odometry, line: Line { links, allowance } }
+  var all = List<Match>()
+  for at in 0..=matches.size {
+    var gap = Gap { before: matches.get(at - 1), after: matches.get(at) }
+    all.append(runs.across_slip(gap) else runs.walk(gap, 1))
+    gap.before = all.last()
+    all.append(runs.walk(gap, -1).reversed())
+    if gap.after is some(pair) { all.push(pair) }
+  }
+
+  all
+}
+
+// The welds between two successive matches. At an end of the alignment, one of those is none.
+data Gap { before: Match?, after: Match? }
+
+type Runs { older: [Weld], newer: [Weld], odometry: Odometry, line: Line }
+
+fn Runs.has(self, gap: Gap, older: Int, newer: Int) -> Bool {
+  (gap.before?.older else -1) < older < (gap.after?.older else @older.size)
+    and (gap.before?.newer else -1) < newer < (gap.after?.newer else @newer.size)
+}
+
+// The matches that follow from one side of a gap, going forward (1) or back (-1).
+fn Runs.walk(self, gap: Gap, way: Int) -> List<Match> {
+  (near, far) = if way > 0 { (gap.before, gap.after) } else { (gap.after, gap.before) }
+  var pairs = List<Match>()
+  var from = near else return pairs
+  while @next(from, way, gap) is some(link) {
+    // A whole joint that doesn't agree may be one of a row of new ones, and so may those before it.
+    if not @agrees(link) {
+      if link.is_one_section() { pairs.truncate(max(pairs.size - edge_size, 0)) }
+      break
+    }
+
+    if link.to == far { break }
+    pairs.push(link.to)
+    from = link.to
+  }
+
+  pairs
+}
+
+// The link to the next two welds that aren't plainly apart, in the gap or at its far side.
+fn Runs.next(self, from: Match, way: Int, gap: Gap) -> Link? {
+  var older = from.older + way, newer = from.newer + way
+  for _ in 0..=max_missed {
+    if @older.get(older) is none or @newer.get(newer) is none { break }
+    link = Link(@older, @newer, from, Match { older, newer })
+    if link.error(1.0) <= max(plainly_apart * link.older, @line.allowance) {
+      is_inside = @has(gap, older, newer) or link.to == gap.before or link.to == gap.after
+      return if is_inside { link } else { none }
+    }
+
+    if link.older < link.newer { older += way } else { newer += way }
+  }
+
+  none
+}
+
+fn Link.is_one_section(self) -> Bool {
+  (@to.older - @from.older).abs() == 1 and (@to.newer - @from.newer).abs() == 1
+}
+
+fn Runs.agrees(self, link: Link) -> Bool {
+  link.error(@scale_at(link.from)) <= @line.allowance and @is_within_options(link)
+}
+
+fn Runs.is_within_options(self, link: Link) -> Bool {
+  even_pipe.lengths_agree(@odometry, link.older, link.newer)
+}
+
+fn Runs.scale_at(self, pair: Match) -> F64 {
+  at = @line.links.partition_point(link => link.from.older < pair.older)
+  scale_of(@line.links[..at].last_items(slip_window) + @line.links[at..].first_items(slip_window))
+}
+
+// Matches a gap weld for weld if a spell of slip explains it. That moves each weld further the same
+// way, while new joints put them to either side.
+fn Runs.across_slip(self, gap: Gap) -> List<Match>? {
+  (from, to) = (try gap.before, try gap.after)
+  welds = to.older - from.older - 1
+  if welds == 0 or to.newer - from.newer - 1 != welds { return none }
+  pairs =
+    List.filled_by(welds, at => Match { older: from.older + at + 1, newer: from.newer + at + 1 })
+  links = links_between(@older, @newer, [from] + pairs + [to])
+  scale = @scale_at(from)
+  is_slip = [1.0, -1.0].any(
+    sign => links.sum(link => max(sign * link.excess(scale), 0.0)) <= @line.allowance
+  )
+  if is_slip and links.all(link => @is_within_options(link)) { pairs } else { none }
+}
