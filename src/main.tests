@@ -807,3 +807,65 @@ test "pipe with a pattern isn't called replaced for readings that are 3 cm apart
     }
   })
 }
+
+// The welds between whole joints (L) of 12 m and half ones (S).
+fn joints(sections: Str) -> List<F64> {
+  var welds: List<F64> = [0.0]
+  for section in sections.bytes {
+    welds.push(welds[welds.size - 1] + if section == 'L' { 12.0 } else { 6.0 })
+  }
+
+  welds
+}
+
+const sixty_joints = "LSSSLSLLSSSLSSLLSLSLLLLLSSLSLLSSLLSSLSSLLSSLSLLLLLLSLLSLSLLL"
+
+test "a missed weld between half joints marks them alone as replaced" with scenarios {
+  older = joints(sixty_joints)
+  newer = older.filter(at => at != 282.0)
+  pits = Pits {
+    older: ["A1,105.00,pit,6:00,20", "A2,225.00,pit,6:00,55"],
+    newer: ["B1,105.00,pit,6:00,55", "B2,225.00,pit,6:00,56"],
+  }
+
+  with_examples(() => {
+    expect findings(older, newer, pits) == Findings {
+      matched: 60,
+      replaced: ["276.000 288.000 276.000 288.000"],
+      digs: ["1 new B1 paired G12 3.000 105.000 6:00 55.00 5.00 3.0"],
+    }
+  })
+}
+
+test "a missed weld beside a whole joint marks nothing as replaced" with scenarios {
+  older = joints(sixty_joints)
+  newer = older.filter(at => at != 312.0)
+  pits = Pits {
+    older: ["A1,105.00,pit,6:00,30", "A2,150.00,pit,6:00,75"],
+    newer: ["B1,105.00,pit,6:00,58"],
+  }
+
+  with_examples(() => {
+    expect findings(older, newer, pits) == Findings {
+      matched: 60,
+      replaced: [],
+      digs: [
+        "1 old A2 no_counterpart G17 6.000 150.000 6:00 75.00 0.50 0.0",
+        "2 new B1 paired G12 3.000 105.000 6:00 58.00 4.00 3.0",
+      ],
+    }
+  })
+}
+
+test "a missed weld doesn't get a mix of joints refused" with scenarios {
+  older = joints("LSLLLLLLSSLSLSLLSSSSLSLSLLSSLS")
+  newer = older.filter(at => at != 150.0)
+  pits = Pits { older: ["A1,148.00,pit,6:00,30"], newer: ["B1,148.00,pit,6:00,58"] }
+  with_examples(() => {
+    expect findings(older, newer, pits) == Findings {
+      matched: 30,
+      replaced: [],
+      digs: ["1 new B1 paired G14 10.000 148.000 6:00 58.00 4.00 3.0"],
+    }
+  })
+}
