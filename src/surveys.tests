@@ -15,10 +15,13 @@ pub type Pieces = cut_to_fit | one_for_one
 // One run reads an original section as longer by `metres`, and all that follows as further on.
 pub data SuddenSlip { run: Run, section: Size, metres: F64 }
 
+pub data Mix { length: F64, share: F64 }
+
 pub data Plan {
   sections: Size,
   spread: F64 = 0.25,               // the standard deviation of a section's length, around 12 m
   short: F64 = 0.02,                // the share of sections that are cut short
+  mix: Mix? = none,                 // joints of another length, among those of 12 m
   lengths: List<(Size, F64)> = [],  // sections that have a given length
   valves: List<Size> = [],          // sections that have a valve in the middle
   max_origin: F64 = 1000.0,         // the most that an odometer reads at the first weld
@@ -84,7 +87,8 @@ fn aged(pit: Pit, welds: [Feature], plan: Plan) -> Pit {
 }
 
 fn section_length(plan: Plan, edit rng: random.Rng) -> F64 {
-  if rng.chance(plan.short) { 3.0 + 8.0 * rng.float() } else { 12.0 + plan.spread * rng.normal() }
+  joint = if plan.mix is some(mix) and rng.chance(mix.share) { mix.length } else { 12.0 }
+  if rng.chance(plan.short) { 3.0 + 8.0 * rng.float() } else { joint + plan.spread * rng.normal() }
 }
 
 fn repaired(welds: [Feature], plan: Plan, edit rng: random.Rng) -> List<Feature> {

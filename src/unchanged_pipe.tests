@@ -1,8 +1,8 @@
-// Draws lines on which nothing was repaired, and expects every weld that both runs saw to be
-// matched with itself.
+// Draws lines of many kinds, and expects every weld that both runs saw to be matched with itself.
+import ./alignment { Run }
 import ./analysis { Analysis, Settings }
 import ./samples { distance_of }
-import ./surveys { Plan, Repair, simulate_runs }
+import ./surveys { Mix, Plan, Repair, simulate_runs }
 import ./tally { Tally }
 
 fn expect_all_matched(older: Tally, newer: Tally) -> Analysis {
@@ -67,4 +67,34 @@ test "a rough reading beside a repair doesn't widen it" (seed: u16, error: Misre
   (older, exact) = simulate_runs(plan, Int(seed))
   newer = reread(exact, (number, at) => if number == 20 { at + F64(error) / 50.0 } else { at })
   expect replacements(expect_all_matched(older, newer)) == 1
+}
+
+fn mixed(sections: Size, length: F64, share: F64) -> Plan {
+  Plan { sections, mix: Mix { length, share }, spread: 0.0, short: 0.0, jitter: 0.005 }
+}
+
+test "a mix of joints is matched in full, whichever weld either run misses" {
+  set_time_limit(120s)
+  plan = Plan { ..mixed(30, each(6.0, 24.0), 0.5), missed: 0.0, max_origin: 0.0 }
+  unseen = (each(Run.all), Size(each(0..=30)))
+  (older, newer) = simulate_runs(Plan { ..plan, unseen: [unseen] }, seed: each(0..3))
+  _ = expect_all_matched(older, newer)
+}
+
+test "a mix of joints is a pattern, whatever the odometers say" {
+  set_time_limit(120s)
+  plan = Plan { ..mixed(100, each(6.0, 18.0, 24.0), each(0.3, 0.5, 0.7)), missed: 0.02 }
+  (older, newer) = simulate_runs(plan, seed: each(0..6))
+  expect expect_all_matched(older, newer).is_convincing
+}
+
+test "even pipe isn't taken for a mix, though its missed welds would line up" {
+  (apart, shift) = (each(6..=10), each(1..=4))
+  unseen = List
+    .filled_by(55 / apart, at => apart * at + 2)
+    .flat_map(at => { [(Run.older, Size(at)), (Run.newer, Size(at + shift))] })
+
+  plan = Plan { sections: 60, spread: 0.0, short: 0.0, missed: 0.0, max_origin: 0.0, unseen }
+  (older, newer) = simulate_runs(plan, seed: 0)
+  expect not expect_all_matched(older, newer).is_convincing
 }
