@@ -1,7 +1,10 @@
 # Notes
 
 ## Open questions about the spec
-None.
+- **Are long sections that both runs share double joints, or missed welds?** The tallies can be the
+  same either way. They count as missed welds unless they're dense enough to be a mix, as defined
+  below. So rule 8 fails if each tool misses one weld in eight or more, at just the same spacing. If
+  the runs are equally long, that takes about one in five.
 
 ## Rules that must always hold
 1. Matched welds keep the same order in both runs, and no weld is matched twice.
@@ -49,6 +52,11 @@ None.
   more than the readings' scatter explains, and by at most 15 cm. There, a length that missed welds,
   scatter or a spell of slip would explain is no evidence of where the runs line up. It isn't even
   if, over most of such pipe, the runs agree on its small differences by more than luck.
+- A mix of joints, such as whole and half ones, has a pattern and isn't even. A quarter of its
+  sections differ by over 5% from the one before, and both runs show at least eight of those
+  changes, or two fifths of its sections have lengths that missed welds wouldn't explain. With
+  fewer, double joints are taken for missed welds in even pipe.
+- For a mix to shift two runs that are equally long, 45% of its sections have to differ so.
 - A landmark is a valve, an odd-length section, or a change from one length of pipe to another. Both
   runs have to put it within a tenth of a section of the same place.
 - If each run lists just one valve, at the same place in its section, it's taken to be the same

@@ -1,5 +1,7 @@
 // Finds the pipe that was cut to one length, and takes out what the tool added to it: missed welds,
 // scatter and slip. None of those says anything about where two runs line up.
+part mixed_joints
+
 import ./alignment { Match, Odometry }
 import ./faint_pattern { Lengths }
 import ./scoring { Pattern, median }
@@ -103,10 +105,16 @@ pub fn lines(older: Tally, newer: Tally, matches: [Match], odometry: Odometry) -
   // If nearly all of the pipe has a pattern and none of it matched, these are different lines.
   least_share = if matches.is_empty() { 0.25 } else { 0.0 }
   (in_older, in_newer) = faint_pattern.matched(older_lengths, newer_lengths, matches)
-  older_blocks =
+  older_even =
     try without_faint(try even_blocks(older_lengths, older_scatter, least_share), in_older)
-  newer_blocks =
+  newer_even =
     try without_faint(try even_blocks(newer_lengths, newer_scatter, least_share), in_newer)
+  (older_blocks, newer_blocks) = try without_mixed(
+    Joints { lengths: older_lengths, matched: in_older, blocks: older_even },
+    Joints { lengths: newer_lengths, matched: in_newer, blocks: newer_even },
+    matches,
+  )
+
   var ruler = Ruler { odometry }
   (ruler.restore(older, older_blocks), ruler.restore(newer, newer_blocks))
 }
