@@ -869,3 +869,45 @@ test "a missed weld doesn't get a mix of joints refused" with scenarios {
     }
   })
 }
+
+test "a steady slip doesn't shift the first welds of runs that start apart" with scenarios {
+  older: List<F64> = [
+    0.00, 12.30, 24.66, 36.80, 48.81, 60.65, 72.46, 84.94, 96.97, 108.87, 120.71, 132.55, 144.31,
+    156.92, 169.15, 181.46, 193.55, 205.63, 217.89, 229.85, 241.80, 253.65, 265.57, 278.13,
+  ]
+  newer: List<F64> = [
+    0.00, 11.74, 24.18, 36.63, 48.91, 61.03, 73.02, 84.93, 97.51, 109.69, 121.68, 133.64, 145.60,
+    157.49, 170.23, 182.58, 194.99, 207.24, 219.41, 231.80, 243.88, 255.93, 267.90, 279.97, 292.66,
+  ]
+  pits = Pits {
+    older: ["A1,6.00,pit,6:00,55", "A2,18.30,pit,6:00,20"],
+    newer: ["B1,17.80,pit,6:00,56", "B2,30.22,pit,6:00,55"],
+  }
+
+  with_examples(() => {
+    expect findings(older, newer, pits) == Findings {
+      matched: 24,
+      replaced: [],
+      digs: ["1 new B2 paired G2 6.040 30.220 6:00 55.00 5.00 3.0"],
+    }
+  })
+}
+
+test "a steady slip doesn't get the start of a line called replaced" with scenarios {
+  older: List<F64> = [
+    0.01, 11.60, 23.54, 35.89, 47.35, 59.56, 71.37, 83.68, 95.57, 107.53, 119.65, 131.48, 143.46,
+    155.41, 167.82, 179.89, 191.40, 203.48, 215.55, 227.54, 239.91,
+  ]
+  newer: List<F64> = [
+    0.01, 11.73, 23.76, 36.25, 47.82, 60.17, 72.09, 84.51, 96.51, 108.60, 120.85, 132.80, 144.91,
+    156.96, 169.50, 181.70, 193.32, 205.53, 217.71, 229.81, 242.32,
+  ]
+  pits = Pits { older: ["A1,30.00,pit,6:00,30"], newer: ["B1,30.30,pit,6:00,58"] }
+  with_examples(() => {
+    expect findings(older, newer, pits) == Findings {
+      matched: 21,
+      replaced: [],
+      digs: ["1 new B1 paired G2 6.540 30.300 6:00 58.00 4.00 3.0"],
+    }
+  })
+}
