@@ -175,3 +175,11 @@ pub fn reversed(run: Tally) -> Tally {
     defects: run.defects.reversed().map(defect => Defect { ..defect, distance: -defect.distance }),
   }
 }
+
+// The welds from number `first` to before `end`, as a tool that started from 0 there would list
+// them.
+pub fn part(run: Tally, first: Size, end: Size) -> Tally {
+  origin = run.welds[first].distance
+  welds = run.welds[first..end].map(weld => Weld { ..weld, distance: weld.distance - origin })
+  Tally { welds, valves: [], defects: [] }
+}

@@ -98,3 +98,13 @@ test "even pipe isn't taken for a mix, though its missed welds would line up" {
   (older, newer) = simulate_runs(plan, seed: 0)
   expect not expect_all_matched(older, newer).is_convincing
 }
+
+test "a steady slip costs no match, wherever each run starts" {
+  set_time_limit(120s)
+  seed = each(0..60)
+  plan = Plan { sections: 30, spread: each(0.06, 0.25), short: 0.0, missed: 0.0 }
+  (older, newer) = simulate_runs(plan, seed)
+  scale = each(0.982, 0.99, 1.01)
+  slipped = reread(surveys.part(newer, seed % 3, 31), (_, at) => scale * at)
+  expect replacements(expect_all_matched(surveys.part(older, seed % 4, 31), slipped)) == 0
+}
