@@ -24,6 +24,7 @@
 13. The order of the `--pair` options makes no difference to the results.
 14. Where both runs saw every weld of unchanged pipe, and agree on its lengths well within the
     tolerances, none of it is called replaced.
+15. A steady slip within `--max-slip` doesn't shift unchanged pipe that has a pattern.
 
 ## Other rules
 - Both runs go in the same direction. They may start and end at different places. They're refused if

@@ -15,6 +15,9 @@ const lone_valve_cost = 3.0
 // However rare its length, one section isn't worth a gap.
 const max_section_gain = 6.0
 
+// A scale that's been measured over this many steps is as sure as it gets.
+const scale_memory = 3
+
 // One run's welds, exactly and as floats, with the number of valves that come before each.
 pub data Pattern { distances: List<Metres>, welds: List<F64>, valves_before: List<Int> }
 
@@ -43,8 +46,9 @@ fn Pattern.has_valve(self, from: Size, to: Size) -> Bool {
 pub fn median(values: [F64]) -> F64 { values.sorted_by(value => value)[(values.size - 1) / 2] }
 
 // The newer odometer's metres for each of the older one's. Slip comes and goes, so the ratio that
-// was last seen apart from the current one is kept as well.
-pub data Scale { current: F64 = 1.0, other: F64 = 1.0 }
+// was last seen apart from the current one is kept as well. `steps` is how many the current one
+// was measured over, up to `scale_memory`.
+pub data Scale { current: F64 = 1.0, other: F64 = 1.0, steps: Int = 0 }
 
 // What's assumed about where the two runs begin and end.
 pub type Extent = unknown | same
@@ -87,27 +91,42 @@ pub fn Scorer.new(older: Pattern, newer: Pattern, jitter_share: F64, extent: Ext
 
 // Scores the pipe between two matches as the same in both runs, and returns the scale after it.
 // On an alignment's first step the scale is only a guess, so it costs nothing to differ from it.
-pub fn Scorer.step(self, from: Match, to: Match, scale: Scale, is_first: Bool) -> (F64, Scale) {
+pub fn Scorer.step(self, from: Match, to: Match, scale: Scale) -> (F64, Scale) {
   older = @older.length(from.older, to.older)
   newer = @newer.length(from.newer, to.newer)
   missed = to.older - from.older + to.newer - from.newer - 2
   base = @valve_score(from, to) - missed_weld_cost * F64(missed)
-  jitter = @jitter * F64(missed + 1).sqrt()
+  var jitter = @jitter * F64(missed + 1).sqrt()
 
   // A length that's rare only because a weld was missed says no more than a typical one.
   var gain = @section_gains[from.older]
   if missed > 0 { gain = min(gain, @typical_gain) }
 
   error = newer - scale.current * older
-  adjusted = Scale { ..scale, current: scale.current + error / (older + 3.0 * @typical_section) }
+  if scale.steps == 0 {
+    measured = Scale { current: newer / older, other: scale.current, steps: 1 }
+    return (if error.abs() <= jitter { base + gain } else { base }, measured)
+  }
+
+  // A scale from a step or two has their jitter in it. So more will fit, and that says less.
+  if scale.steps < scale_memory {
+    doubt = (1.0 + 2.0 / F64(scale.steps * scale.steps)).sqrt()
+    jitter *= doubt
+    gain = max(gain - doubt.ln(), 0.0)
+  }
+
+  adjusted = Scale {
+    ..scale,
+    current: scale.current + error / (older + F64(scale.steps) * @typical_section),
+    steps: min(scale.steps + 1, scale_memory),
+  }
+
   if error.abs() <= jitter {
     (base + gain, adjusted)
-  } else if is_first {
-    (base, Scale { ..scale, other: newer / older })
   } else if error.abs() <= 2.0 * jitter {
     (base - near_miss_cost, adjusted)
   } else if (newer - scale.other * older).abs() <= jitter {
-    (base + gain / 2.0, Scale { current: scale.other, other: scale.current })
+    (base + gain / 2.0, Scale { ..scale, current: scale.other, other: scale.current })
   } else {
     (base - sudden_slip_cost, Scale { ..scale, other: newer / older })
   }

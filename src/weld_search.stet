@@ -171,7 +171,10 @@ fn Search.visit(edit self, row: Size) {
   cutoff = if @leader is some(at) { @steps[at].chain.score - max_lag } else { -F64.infinity() }
   for column, step in replace(edit @arriving[row % @arriving.size], Map()) {
     if step.chain.score < cutoff { continue }
-    if chains.get(column) is some(entry) and entry.score > step.chain.score { continue }
+
+    // At the end of a run an entry leads nowhere, so it's no rival.
+    goes_on = row < @older.welds.size - 1 and column < @newer.welds.size - 1
+    if goes_on and chains.get(column) is some(entry) and entry.score > step.chain.score { continue }
     chains[column] = Chain { ..step.chain, last_step: @keep(step) }
   }
 
@@ -258,7 +261,7 @@ fn Search.offer(edit self, from: Match, to: Match, chain: Chain) {
   newer_length = @newer.distances[to.newer] - @newer.distances[from.newer]
   if not @odometry.lengths_agree(older_length, newer_length) { return }
 
-  (gain, scale) = @scorer.step(from, to, chain.scale, is_first: chain.last_step is none)
+  (gain, scale) = @scorer.step(from, to, chain.scale)
   score = chain.score + gain + step_bonus
   edit rivals = @arriving[to.older % @arriving.size]
   if rivals.get(to.newer) is some(rival) and rival.chain.score >= score { return }
