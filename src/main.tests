@@ -911,3 +911,22 @@ test "a steady slip doesn't get the start of a line called replaced" with scenar
     }
   })
 }
+
+// The welds of a line whose sections are from 11.50 to 12.50 m, as REVIEWS.md draws them.
+fn drawn_line(sections: Size, seed: Int) -> List<F64> {
+  var centimetres: List<Int> = [0], state = seed
+  for _ in 0..sections {
+    state = state * 16807 % 2147483647
+    centimetres.push(centimetres[centimetres.size - 1] + 1150 + state % 101)
+  }
+
+  centimetres.map(at => F64(at) / 100.0)
+}
+
+test "a short older run doesn't pass for part of another pipeline" with scenarios {
+  pits = Pits { older: ["A1,6,pit,6:00,55"], newer: ["B1,45735.17,pit,6:00,55"] }
+  with_examples(() => {
+    result = report_on(drawn_line(20, 1009), drawn_line(5000, 1), pits)
+    expect result.exit_code == 1 or result.stderr.contains("warning")
+  })
+}
