@@ -55,6 +55,27 @@ test "different pipelines never pass for one, wherever both have valves" {
   expect not passes_for_one_line(simulate_runs(plan, seed).0, simulate_runs(plan, seed + 100).1)
 }
 
+// Of some short runs from other lines, how many pass for a part of this one.
+fn chance_passes(lines: Size, short: Size, plan: Plan, short_is_older: Bool) -> Int {
+  long = simulate_runs(plan, seed: 1000).0
+  List
+    .filled_by(lines, seed => simulate_runs(Plan { ..plan, sections: short }, seed).1)
+    .count(run => {
+      if short_is_older { passes_for_one_line(run, long) } else { passes_for_one_line(long, run) }
+    })
+}
+
+// This limit is a little above the rates that README.md gives.
+test "a short run seldom passes for part of another line, whichever is the older" {
+  set_time_limit(120s)
+  (short, plan) = each(
+    (10, Plan { sections: 10, short: 0.0 }),
+    (10, Plan { sections: 300, short: 0.0 }),
+    (20, Plan { sections: 300, spread: 0.0, short: 0.06 }),
+  )
+  expect chance_passes(60, short, plan, short_is_older: each(true, false)) <= 2
+}
+
 test "a run in the other direction isn't aligned by the valve near its end" {
   (older, newer) = simulate_runs(Plan { sections: 100, valves: [5] }, seed: 1)
   expect not passes_for_one_line(older, surveys.reversed(newer))
