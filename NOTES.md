@@ -82,6 +82,8 @@
   run has it and a lone cut piece lies within 100 sections with no landmark between.
 - Even pipe also gets the warning if its shared landmarks are outweighed by changes of length, by
   landmarks that only one run saw, or by repairs where the runs don't start and end together.
+- Odd sections that one run has beyond the other's ends count against the odd sections that they
+  share, since each was another chance to fit.
 - The whole line gets the warning if even pipe at either end had to be guessed, unless the odometers
   bear the guess out at the start. That never causes a refusal.
 - Pipe between two replacements that changed the line's length is counted as part of one

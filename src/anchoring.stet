@@ -206,7 +206,7 @@ fn Runs.lone_valves(self, a: Pair, b: Pair) -> Int {
 fn Runs.evidence(self, pairs: [Pair]) -> F64 {
   last_pair = pairs.last() else return 0.0
   is_end_to_end = pairs[0] == @starts() and last_pair == @ends()
-  var evidence = -repair_doubt * F64(@open_ends(pairs).size)
+  var evidence = -repair_doubt * F64(@open_ends(pairs).size), by_odd_sections = 0.0
   for at in 1..pairs.size {
     (from, to) = (pairs[at - 1], pairs[at])
     if not @keeps_length(from, to) {
@@ -224,6 +224,7 @@ fn Runs.evidence(self, pairs: [Pair]) -> F64 {
     for landmark in @older.between(first, last) {
       if @newer.saw(landmark, @shift(from)) {
         evidence += landmark.weight
+        if landmark.length is not none { by_odd_sections += landmark.weight }
       } else if landmark.length is not none and is_one_section {
         evidence -= lone_landmark_doubt
       }
@@ -232,5 +233,15 @@ fn Runs.evidence(self, pairs: [Pair]) -> F64 {
     evidence -= lone_landmark_doubt * F64(@lone_valves(from, to))
   }
 
-  evidence
+  // The more odd sections a longer run has, the likelier that some fit by chance. The older run's
+  // were counted above, as ones that only it saw.
+  evidence - min(F64(1 + @odd_beyond_older(pairs[0], last_pair)).ln(), by_odd_sections)
+}
+
+// How many odd sections the newer run has before the older one starts, or after it ends.
+fn Runs.odd_beyond_older(self, first: Pair, last: Pair) -> Int {
+  end = @ends()
+  before = @newer.between(0, first.newer - first.older)
+  after = @newer.between(min(last.newer + end.older - last.older, end.newer), end.newer)
+  (before + after).count(landmark => landmark.length is not none)
 }

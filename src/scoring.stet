@@ -39,6 +39,10 @@ pub fn Pattern.sections(self) -> List<F64> {
   List.filled_by(@welds.size - 1, at => @length(at, at + 1))
 }
 
+fn Pattern.is_far_longer_than(self, other: Pattern) -> Bool {
+  @welds.size * 2 > other.welds.size * 3
+}
+
 fn Pattern.has_valve(self, from: Size, to: Size) -> Bool {
   @valves_before[to] > @valves_before[from]
 }
@@ -58,23 +62,22 @@ pub type Scorer {
   pub newer: read Pattern,
   pub typical_section: F64,
   jitter: F64,  // how far two readings of a section usually differ at most, apart from slip
-  section_gains: List<F64>,
+  section_gains: List<F64>,  // of the older run, or of the newer if that's far longer
   typical_gain: F64,
   extent: Extent,
 }
 
 // `jitter_share` is the jitter as a share of a typical section.
 pub fn Scorer.new(older: Pattern, newer: Pattern, jitter_share: F64, extent: Extent) -> Scorer {
-  sections = older.sections()
+  // A length that's rare in a short run may be common in the long one, where chance will find it.
+  sections = if newer.is_far_longer_than(older) { newer.sections() } else { older.sections() }
   typical_section = median(sections)
   jitter = jitter_share * typical_section
 
   // Agreeing on a length means more, the fewer other sections have it.
   sorted = sections.sorted_by(length => length)
   section_gains = sections.map(length => {
-    alike = sorted.partition_point(other => other <= length + jitter)
-      - sorted.partition_point(other => other < length - jitter)
-    chance = (F64(alike - 1) + 2.0 * jitter_share) / F64(sorted.size)
+    chance = (others_like(length, sorted, jitter) + 2.0 * jitter_share) / F64(sorted.size)
     min(-chance.ln(), max_section_gain)
   })
 
@@ -89,6 +92,17 @@ pub fn Scorer.new(older: Pattern, newer: Pattern, jitter_share: F64, extent: Ext
   }
 }
 
+// How many of the other lengths are within the jitter of one of them. In a short run there may be
+// none by luck, so then the nearest counts in part.
+fn others_like(length: F64, sorted: [F64], jitter: F64) -> F64 {
+  first = sorted.partition_point(other => other < length - jitter)
+  end = sorted.partition_point(other => other <= length + jitter)
+  if end - first > 1 { return F64(end - first - 1) }
+  below = sorted.get(first - 1) else -F64.infinity()
+  above = sorted.get(end) else F64.infinity()
+  jitter / min(length - below, above - length)
+}
+
 // Scores the pipe between two matches as the same in both runs, and returns the scale after it.
 // On an alignment's first step the scale is only a guess, so it costs nothing to differ from it.
 pub fn Scorer.step(self, from: Match, to: Match, scale: Scale) -> (F64, Scale) {
@@ -99,7 +113,7 @@ pub fn Scorer.step(self, from: Match, to: Match, scale: Scale) -> (F64, Scale) {
   var jitter = @jitter * F64(missed + 1).sqrt()
 
   // A length that's rare only because a weld was missed says no more than a typical one.
-  var gain = @section_gains[from.older]
+  var gain = @section_gains[if @newer.is_far_longer_than(@older) { from.newer } else { from.older }]
   if missed > 0 { gain = min(gain, @typical_gain) }
 
   error = newer - scale.current * older
