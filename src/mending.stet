@@ -24,7 +24,7 @@ pub fn mended(older: [Weld], newer: [Weld], matches: [Match], odometry: Odometry
   var all = List<Match>()
   for at in 0..=matches.size {
     var gap = Gap { before: matches.get(at - 1), after: matches.get(at) }
-    all.append(runs.across_slip(gap) else runs.walk(gap, 1))
+    all.append(runs.weld_for_weld(gap) else runs.walk(gap, 1))
     gap.before = all.last()
     all.append(runs.walk(gap, -1).reversed())
     if gap.after is some(pair) { all.push(pair) }
@@ -97,9 +97,9 @@ fn Runs.scale_at(self, pair: Match) -> F64 {
   scale_of(@line.links[..at].last_items(slip_window) + @line.links[at..].first_items(slip_window))
 }
 
-// Matches a gap weld for weld if a spell of slip explains it. That moves each weld further the same
-// way, while new joints put them to either side.
-fn Runs.across_slip(self, gap: Gap) -> List<Match>? {
+// Matches the whole of a gap if new joints would hardly fit as it does. So many of them wouldn't
+// all be within the tolerance, and nor would they all be out the same way, as in a spell of slip.
+fn Runs.weld_for_weld(self, gap: Gap) -> List<Match>? {
   (from, to) = (try gap.before, try gap.after)
   welds = to.older - from.older - 1
   if welds == 0 or to.newer - from.newer - 1 != welds { return none }
@@ -110,5 +110,6 @@ fn Runs.across_slip(self, gap: Gap) -> List<Match>? {
   is_slip = [1.0, -1.0].any(
     sign => links.sum(link => max(sign * link.excess(scale), 0.0)) <= @line.allowance
   )
-  if is_slip and links.all(link => @is_within_options(link)) { pairs } else { none }
+  is_close = welds >= edge_size and links.all(link => link.error(scale) <= F64(@odometry.tolerance))
+  if (is_close or is_slip) and links.all(link => @is_within_options(link)) { pairs } else { none }
 }

@@ -61,6 +61,13 @@ test "the scatter of the readings isn't called replaced" {
   expect replacements(expect_all_matched(older, newer)) == 0
 }
 
+test "one section that's 9 cm out doesn't take the four beside it into a replacement" {
+  unseen: List<(Run, Size)> = [(:older, 13), (:newer, 14)]
+  plan = Plan { sections: 60, spread: 0.05, short: 0.0, missed: 0.0, unseen }
+  (older, newer) = simulate_runs(plan, seed: 5)
+  _ = expect_all_matched(older, surveys.part(newer, 1, 60))
+}
+
 test "a rough reading beside a repair doesn't widen it" (seed: u16, error: Misreading) {
   repairs: List<Repair> = [Repair { at: 20, removed: 1 }]
   plan = Plan { sections: 40, short: 0.0, jitter: 0.0, missed: 0.0, repairs }
