@@ -930,3 +930,23 @@ test "a short older run doesn't pass for part of another pipeline" with scenario
     expect result.exit_code == 1 or result.stderr.contains("warning")
   })
 }
+
+test "a missed weld doesn't put a short run kilometres out on a long line" with scenarios {
+  older = drawn_line(5000, 1)
+  newer = (older[916..926] + older[927..957]).map(at => at - older[916])
+  pits = Pits {
+    older: ["A1,5000.00,pit,6:00,75", "A2,10991.05,pit,6:00,20"],
+    newer: ["B1,5.00,pit,6:00,55"],
+  }
+
+  with_examples(() => {
+    expect findings(older, newer, pits) == Findings {
+      matched: 40,
+      replaced: [],
+      digs: [
+        "1 old A1 outside_alignment 6:00 75.00 0.50 0.0",
+        "2 new B1 paired G0 5.000 5.000 6:00 55.00 5.00 3.0",
+      ],
+    }
+  })
+}
