@@ -115,3 +115,31 @@ test "a steady slip costs no match, wherever each run starts" {
   slipped = reread(surveys.part(newer, seed % 3, 31), (_, at) => scale * at)
   expect replacements(expect_all_matched(surveys.part(older, seed % 4, 31), slipped)) == 0
 }
+
+// Which runs miss a weld. If both do, they're neighbouring ones.
+type Missing = short_run | long_run | both
+
+test "a short run is found on a long line, whichever weld is missed" {
+  set_time_limit(120s)
+  (sections, missed) = each((20, 10), (40, 2), (40, 14), (40, 28))
+  first = 3000 + 23 * missed
+  unseen: List<(Run, Size)> = match each(Missing.all) {
+    :short_run => [(:newer, first + missed)]
+    :long_run => [(:older, first + missed)]
+    :both => [(:newer, first + missed), (:older, first + missed + 1)]
+  }
+
+  (long, whole) = simulate_runs(Plan { sections: 4000, short: 0.0, missed: 0.0, unseen }, missed)
+  short = surveys.part(whole, first, first + sections + 1)
+  (older, newer) = each((long, short), (short, long))
+  expect expect_all_matched(older, newer).is_convincing
+}
+
+test "neighbouring welds that each run misses don't shift the start of a faint pattern" {
+  set_time_limit(120s)
+  seed = each(0..100)
+  unseen: List<(Run, Size)> = [(:older, 13), (:newer, 14)]
+  plan = Plan { sections: 60, spread: 0.05, short: 0.0, missed: 0.0, unseen }
+  (older, newer) = simulate_runs(plan, seed)
+  _ = expect_all_matched(older, surveys.part(newer, 1, 60))
+}
