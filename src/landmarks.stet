@@ -9,6 +9,10 @@ const window = 14
 // Each probe is compared with the whole of the other run, so long runs get fewer of them.
 pub data Budget { comparisons: Size = 50_000_000, min_probes: Size = 200 }
 
+// A run with no more welds than this is short, and gets about this many probes.
+const max_short_run = 300
+const short_run_probes = 40
+
 // Less than a tally's last digit, and more than a float's rounding.
 const tie = 0.0001
 
@@ -33,6 +37,7 @@ pub fn find(
 // Few probes may step over the pipe beside a reroute. So each part between two that fit is probed
 // again, which is cheap since it's only compared with the same part of the other run.
 fn shared_places(short: [F64], long: [F64], max_slip: F64, budget: Budget) -> List<(Size, Size)> {
+  if is_short(short.size) { return overlapping_probes(short, long, max_slip) }
   coarse = confirmed_probes(short, long, max_slip, budget)
   if coarse.is_empty() or budget.stride(short.size, long.size) == window { return coarse }
   var places = Set.of(coarse)
@@ -47,6 +52,25 @@ fn shared_places(short: [F64], long: [F64], max_slip: F64, budget: Budget) -> Li
   }
 
   places.keys().sorted()
+}
+
+pub fn is_short(welds: Size) -> Bool { welds <= max_short_run }
+
+// A missed weld spoils each probe that it's in, which may leave a short run with no two to confirm
+// each other. So its probes overlap, are small enough to fit on one side of any weld, and all
+// count.
+fn overlapping_probes(short: [F64], long: [F64], max_slip: F64) -> List<(Size, Size)> {
+  sections = (short.size / 2 - 1).clamp(1, window)
+  var fits = List<(Size, Size)>(), from = 0
+  while from + sections < short.size {
+    if best_fit(short[from..from + sections + 1], long, max_slip) is some(at) {
+      fits.push((from, at))
+    }
+
+    from += short.size.ceil_div(short_run_probes)
+  }
+
+  fits
 }
 
 // The sections from one probe to the next, given the number of welds in each run.
@@ -90,13 +114,14 @@ fn confirmed_probes(
 // The weld from which the sections are most like the probe's, once they're scaled to its length.
 // Returns none if several fit equally well.
 fn best_fit(probe: [F64], welds: [F64], max_slip: F64) -> Size? {
-  length = probe[window] - probe[0]
+  sections = probe.size - 1
+  length = probe[sections] - probe[0]
   var best: Size? = none, least_error = F64.infinity()
-  for at in 0..welds.size - window {
-    scale = (welds[at + window] - welds[at]) / length
+  for at in 0..welds.size - sections {
+    scale = (welds[at + sections] - welds[at]) / length
     if (scale - 1.0).abs() > max_slip { continue }
     var error = 0.0
-    for k in 0..window {
+    for k in 0..sections {
       error += (welds[at + k + 1] - welds[at + k] - scale * (probe[k + 1] - probe[k])).abs()
       if error > least_error + tie { break }
     }

@@ -7,7 +7,8 @@ const missed_weld_cost = 2.0
 const near_miss_cost = 1.0
 const sudden_slip_cost = 6.0
 const gap_cost = 7.0
-const reroute_cost = 9.0  // the most that a gap's change in length adds
+const reroute_cost = 9.0  // what a gap's change in length adds, up to about `near_sections`
+const near_sections = 10.0
 const skipped_weld_cost = 2.0
 const shared_valve_gain = 6.0
 const lone_valve_cost = 3.0
@@ -158,7 +159,12 @@ fn Scorer.valve_score(self, from: Match, to: Match) -> F64 {
 pub fn Scorer.gap(self, from: Match, to: Match, scale: Scale) -> F64 {
   older = @older.length(from.older, to.older)
   error = @newer.length(from.newer, to.newer) - scale.current * older
-  -gap_cost - min(2.0 * (1.0 + error.abs() / (@jitter + 0.01 * older)).ln(), reroute_cost)
+
+  // The further a gap shifts the runs, the more places there are for a few welds to fit by chance.
+  places = 1.0 + error.abs() / (near_sections * @typical_section)
+  -gap_cost
+    - min(2.0 * (1.0 + error.abs() / (@jitter + 0.01 * older)).ln(), reroute_cost)
+    - places.ln()
 }
 
 // Whether a gap is so close to its old length that the welds after it can't be a section out.

@@ -182,21 +182,33 @@ fn Search.visit(edit self, row: Size) {
 }
 
 // The best way to reach a row's likely matches without a step: by starting there, or by a gap from
-// the leading chain. They lie in line with that chain, or with the next landmark.
+// the leading chain. They lie in line with that chain, or with a landmark.
 fn Search.entries(self, row: Size) -> Map<Size, Chain> {
   var chains = Map<Size, Chain>()
+  reach = max(min_reach, entry_budget / @older.welds.size)
   if @leader is some(at) {
-    @add_entries(edit chains, row, @in_line_with(@steps[at].to, row))
+    @add_entries(edit chains, row, @in_line_with(@steps[at].to, row), reach)
   } else {
-    @add_entries(edit chains, row, @in_line_with(Match { older: 0, newer: 0 }, row))
+    @add_entries(edit chains, row, @in_line_with(Match { older: 0, newer: 0 }, row), reach)
   }
 
-  next = @landmarks.partition_point(landmark => landmark.older < row)
-  if @landmarks.get(next) is some(landmark) {
-    @add_entries(edit chains, row, @in_line_with(landmark, row))
+  landmark_reach = if @has_short_run() { min_reach } else { reach }
+  for landmark in @landmarks_for(row) {
+    @add_entries(edit chains, row, @in_line_with(landmark, row), landmark_reach)
   }
 
   chains
+}
+
+fn Search.has_short_run(self) -> Bool {
+  landmarks.is_short(min(@older.welds.size, @newer.welds.size))
+}
+
+// The next landmark. Most of a short run's may be wrong, so there it's each that's near enough.
+fn Search.landmarks_for(self, row: Size) -> [Match] {
+  ahead = @landmarks[@landmarks.partition_point(landmark => landmark.older < row)..]
+  if not @has_short_run() { return ahead.first_items(1) }
+  ahead[..ahead.partition_point(landmark => landmark.older - row <= @newer.welds.size)]
 }
 
 // The newer weld that's as far from a match as the row's weld is.
@@ -205,9 +217,7 @@ fn Search.in_line_with(self, known: Match, row: Size) -> Int {
   @scorer.newer.welds.partition_point(distance => distance < expected)
 }
 
-fn Search.add_entries(self, edit chains: Map<Size, Chain>, row: Size, middle: Int) {
-  reach = max(min_reach, entry_budget / @older.welds.size)
-
+fn Search.add_entries(self, edit chains: Map<Size, Chain>, row: Size, middle: Int, reach: Int) {
   // A gap has to lead forward, so it leaves the leading chain before this column. To go back
   // further than its reach would undo too much of the chain to pay.
   var before_gap = @leader, steps_back = 0
@@ -245,7 +255,7 @@ fn Search.keep(edit self, step: Step) -> Size {
   at
 }
 
-// Tries the next section, and each way in which one of the runs may have missed welds.
+// Tries the next section, and each way in which the runs may have missed welds.
 fn Search.extend(edit self, from: Match, chain: Chain) {
   for sections in 1..=max_step {
     @offer(from, Match { older: from.older + 1, newer: from.newer + sections }, chain)
@@ -253,6 +263,13 @@ fn Search.extend(edit self, from: Match, chain: Chain) {
       @offer(from, Match { older: from.older + sections, newer: from.newer + 1 }, chain)
     }
   }
+
+  // Only the leader may cross a gap, and near the start of a run it may lead by chance. So there's
+  // a step for where each run missed one of two neighbouring welds.
+  to = Match { older: from.older + 2, newer: from.newer + 2 }
+  if to.older >= @older.welds.size or to.newer >= @newer.welds.size { return }
+  apart = @newer.length(from.newer, from.newer + 1) - @older.length(from.older, from.older + 1)
+  if apart.abs() > @scorer.typical_section / 4.0 { @offer(from, to, chain) }
 }
 
 fn Search.offer(edit self, from: Match, to: Match, chain: Chain) {
