@@ -36,7 +36,7 @@
   severe slip, or neighbouring welds missed by different runs, shows as a replacement.
 - Lengths agree well if they're within two thirds of `--length-tolerance` once the local slip is
   taken out, or five times the line's usual difference if that's more. Between two matched welds, so
-  do four or more sections that are each within the whole tolerance, and any that are all out the
+  do three or more sections that are each within the whole tolerance, and any that are all out the
   same way by no more than the options allow.
 - Up to three such sections may still join a replacement that starts with a nearly whole joint,
   since they could be new joints too. There, rule 2 outranks rule 14.

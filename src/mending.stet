@@ -110,6 +110,7 @@ fn Runs.weld_for_weld(self, gap: Gap) -> List<Match>? {
   is_slip = [1.0, -1.0].any(
     sign => links.sum(link => max(sign * link.excess(scale), 0.0)) <= @line.allowance
   )
-  is_close = welds >= edge_size and links.all(link => link.error(scale) <= F64(@odometry.tolerance))
+  is_close =
+    links.size >= edge_size and links.all(link => link.error(scale) <= F64(@odometry.tolerance))
   if (is_close or is_slip) and links.all(link => @is_within_options(link)) { pairs } else { none }
 }

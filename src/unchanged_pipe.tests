@@ -68,6 +68,12 @@ test "one section that's 9 cm out doesn't take the four beside it into a replace
   _ = expect_all_matched(older, surveys.part(newer, 1, 60))
 }
 
+test "three sections in a row that are just within the tolerance aren't called replaced" {
+  older = simulate_runs(Plan { sections: 40, jitter: 0.0, missed: 0.0 }, seed: 0).0
+  newer = reread(older, (number, at) => at + ([-0.056, 0.031].get(number - 14) else 0.0))
+  expect replacements(expect_all_matched(older, newer)) == 0
+}
+
 test "a rough reading beside a repair doesn't widen it" (seed: u16, error: Misreading) {
   repairs: List<Repair> = [Repair { at: 20, removed: 1 }]
   plan = Plan { sections: 40, short: 0.0, jitter: 0.0, missed: 0.0, repairs }
