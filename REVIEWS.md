@@ -1,4 +1,5 @@
 # Reviews
+Bugs 1 to 4 and 6 have since been fixed. Bug 5 is open.
 
 ## 2027-01-09, at a59cec2
 Three bugs, all in matching welds, and all with exit code 0 and no warning. None was found in
