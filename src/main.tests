@@ -912,7 +912,7 @@ test "a steady slip doesn't get the start of a line called replaced" with scenar
   })
 }
 
-// The welds of a line whose sections are from 11.50 to 12.50 m, as REVIEWS.md draws them.
+// The welds of a line whose sections are from 11.50 to 12.50 m.
 fn drawn_line(sections: Size, seed: Int) -> List<F64> {
   var centimetres: List<Int> = [0], state = seed
   for _ in 0..sections {
