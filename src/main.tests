@@ -1,6 +1,5 @@
 // Runs the real main on a simulated machine. The tests in command/ use these helpers too.
 import server/scenarios { CommandResult, run_command, write_file }
-import ./command/dig_list { printed_digs }
 
 pub const older_example: [u8] = embed "../examples/2019.csv"
 pub const newer_example: [u8] = embed "../examples/2026.csv"
@@ -25,6 +24,26 @@ pub fn run_examples(options: Str = "") -> CommandResult {
 // Takes the rows that describe the pipe, and any others, such as "A1,30,pit,6:00,20".
 pub fn tally(pipe: [Text], others: [Text] = []) -> Text {
   "id,distance,type,clock,depth\n" + (pipe + others).map(row => "{row}\n").join("")
+}
+
+// Each weld's id is the prefix and its number, counting from 0. Those in `missed` are left out.
+pub fn weld_rows(prefix: Str, distances: [F64], missed: [Int] = []) -> List<Text> {
+  var rows = List<Text>()
+  for number, at in distances {
+    if not missed.has(number) { rows.push("{prefix}{number},{at.to_fixed(3)},weld,,") }
+  }
+
+  rows
+}
+
+// The welds around sections of 12 m, except for those that `odd` gives a length.
+pub fn even_welds(sections: Size, first: F64 = 0.0, odd: [(Int, F64)] = []) -> List<F64> {
+  var welds: List<F64> = [first]
+  for number in 0..sections {
+    welds.push(welds[number] + (odd.first_where(section => section.0 == number)?.1 else 12.0))
+  }
+
+  welds
 }
 
 // The rows of the examples' welds and valve.
@@ -310,209 +329,6 @@ test "new even pipe isn't paired because both its end pieces are nearly whole" w
       even_tally(60, [], odd: [(20, 11.7), (39, 12.3)]) + "V,30,valve,,\nQ1,399.8,pit,6:00,9\n"
     expect listed("paired", older, newer) == ([], false)
     expect listed("replaced", older, newer) == (["240.000,480.000,240.000,480.000"], false)
-  })
-}
-
-// Runs the command on the examples' welds and valve, with these pits in place of theirs. Each is
-// written as its id, distance, clock and depth.
-fn with_pits(options: Str, older: [Text], newer: [Text]) -> CommandResult {
-  write_file("old_pits", tally_with_pits(older_example.utf8_lossy(), older))
-  write_file("new_pits", tally_with_pits(newer_example.utf8_lossy(), newer))
-  run_command("old_pits new_pits {options}")
-}
-
-fn tally_with_pits(example: Str, pits: [Text]) -> Text {
-  var text = example.lines().filter(line => not line.contains("corrosion")).join("\n")
-  for pit in pits {
-    [id, distance, position, depth] = pit.words().list() else panic("not a pit")
-    text.add("\n{id},{distance},corrosion,{position},{depth}")
-  }
-
-  text
-}
-
-const paired_header =
-  "old_id,old_distance,old_clock,old_depth,new_id,new_distance,new_clock,new_depth,depth_change\n"
-
-fn printed_pairs(rows: [Text]) -> CommandResult {
-  CommandResult { stdout: paired_header + rows.map(row => "{row}\n").join("") }
-}
-
-test "a pair by hand needn't be within the tolerances, and counts once" with scenarios {
-  with_examples(() => {
-    result = with_pits(
-      "--pair A2=B2 --pair A2=B2 --csv paired",
-      ["A1 4.200 11:50 18", "A2 30.050 6:00 25", "A3 75.400 3:15 10"],
-      ["B1 6.260 12:10 31", "B2 33.100 8:30 31", "B3 78.150 3:15 12"],
-    )
-    expect result == printed_pairs([
-      "A1,4.200,11:50,18.00,B1,6.260,12:10,31.00,13.00",
-      "A2,30.050,6:00,25.00,B2,33.100,8:30,31.00,6.00",
-      "A3,75.400,3:15,10.00,B3,78.150,3:15,12.00,2.00",
-    ])
-  })
-}
-
-test "a pair needs an id on each side of an =" with scenarios {
-  with_examples(() => {
-    expect run_command("old new --pair A1=")
-      == refused(2, "--pair: needs an id on each side of its = (see --help)")
-    for value in ["A1", "=B1", "=", "''"] {
-      expect run_command("old new --pair {value}")
-        == refused(2, "--pair takes NAME=VALUE (see --help)")
-    }
-  })
-}
-
-fn refused_as_replaced(pair: Str, run: Str, id: Str) -> CommandResult {
-  refused(
-    2,
-    "--pair {pair}: in the {run} run, \"{id}\" is in replaced pipe, where nothing can be paired",
-  )
-}
-
-test "a pair by hand is refused if either defect is in replaced pipe" with scenarios {
-  command = "old new {each("", "--csv welds", "--years 7")} --pair"
-  with_examples(() => {
-    expect run_command("{command} A3=B3") == refused_as_replaced("A3=B3", "old", "A3")
-    expect run_command("{command} A3=B4") == refused_as_replaced("A3=B4", "old", "A3")
-    expect run_command("{command} A4=B3") == refused_as_replaced("A4=B3", "new", "B3")
-    expect run_command("{command} A1=B1 --replaced 10..11")
-      == refused_as_replaced("A1=B1", "old", "A1")
-  })
-}
-
-test "a repair from the records stops a pair by hand outside the alignment too" with scenarios {
-  older: List<Text> = ["A1 95.000 4:00 41"]
-  newer: List<Text> = ["B1 97.950 4:10 62"]
-  with_examples(() => {
-    for repair in ["97..99", "90..97.95", "97.95..99"] {
-      expect with_pits("--pair A1=B1 --replaced {repair}", older, newer)
-        == refused_as_replaced("A1=B1", "new", "B1")
-    }
-
-    for repair in ["90..97.949", "97.951..99"] {
-      expect with_pits("--pair A1=B1 --replaced {repair} --csv paired", older, newer)
-        == printed_pairs(["A1,95.000,4:00,41.00,B1,97.950,4:10,62.00,21.00"])
-    }
-  })
-}
-
-// Left alone, these are paired in order, which hides how fast B2 has grown.
-const older_rivals: List<Text> = ["A1 5.000 6:00 20", "A2 5.280 6:00 55", "A3 30.050 6:00 25"]
-const newer_rivals: List<Text> = ["B1 6.770 6:00 12", "B2 7.050 6:00 58", "B3 32.330 6:10 25"]
-
-test "a pair by hand is reported like any other, and gives its pit's rate" with scenarios {
-  with_examples(() => {
-    expect with_pits("--pair A1=B2 --years 7", older_rivals, newer_rivals) == CommandResult {
-      stdout: """
-        Matched welds: 8 (the old run has 9, the new run 10)
-        Defects that have grown: 1
-
-        Paired defects: 2
-        old_id  old_distance  old_clock  old_depth  new_id  new_distance  new_clock  new_depth  depth_change
-        A1             5.000       6:00      20.00  B2             7.050       6:00      58.00         38.00
-        A3            30.050       6:00      25.00  B3            32.330       6:10      25.00          0.00
-
-        New defects: 1
-        run  id  distance  clock  depth  reason
-        new  B1     6.770   6:00  12.00  counterpart_taken
-
-        Unmatched defects: 1
-        run  id  distance  clock  depth  reason
-        old  A2     5.280   6:00  55.00  counterpart_taken
-
-        Replaced stretches: 1
-        old_start  old_end  new_start  new_end
-           45.700   57.600     48.160   60.180
-
-        Defects to dig: 1
-        dig  run  id  reason  weld_id  offset  distance  clock  depth  rate  years_left
-          1  new  B2  paired  G1        5.050     7.050   6:00  58.00  5.43         2.2
-
-        """,
-    }
-  })
-}
-
-test "both runs may use the same ids, and the rest are paired among themselves" with scenarios {
-  with_examples(() => {
-    result = with_pits(
-      "--pair 1=2 --csv paired",
-      ["1 5.000 6:00 20", "2 5.100 6:20 40"],
-      ["1 7.050 6:00 43", "2 7.150 6:20 29"],
-    )
-    expect result == printed_pairs([
-      "1,5.000,6:00,20.00,2,7.150,6:20,29.00,9.00",
-      "2,5.100,6:20,40.00,1,7.050,6:00,43.00,3.00",
-    ])
-  })
-}
-
-test "a weld's id, a shared id and an id with two partners are refused by name" with scenarios {
-  with_examples(() => {
-    expect with_pits("--pair A1=G2", older_rivals, newer_rivals)
-      == refused(2, `--pair A1=G2: in the new run, "G2" fits no defect`)
-    expect with_pits("--pair A1=B2", older_rivals + ["A1 75.400 3:15 10"], newer_rivals)
-      == refused(2, `--pair A1=B2: in the old run, "A1" fits several defects`)
-    expect with_pits("--pair A1=B2 --pair A2=B2", older_rivals, newer_rivals)
-      == refused(2, `--pair A2=B2: in the new run, "B2" is given two different partners`)
-  })
-}
-
-test "a defect may be paired by an id that a weld has too" with scenarios {
-  with_examples(() => {
-    expect with_pits("--pair W20=G2 --csv paired", ["W20 5 6:00 20"], ["G2 33 6:00 30"])
-      == printed_pairs(["W20,5.000,6:00,20.00,G2,33.000,6:00,30.00,10.00"])
-  })
-}
-
-test "pairs whose growth ties go along the line, whatever the options' order" with scenarios {
-  options = each("--pair A1=B3 --pair A3=B1", "--pair A3=B1 --pair A1=B3")
-  with_examples(() => {
-    result = with_pits(
-      "{options} --csv paired",
-      ["A1 5.000 6:00 20", "A2 30.050 6:00 20", "A3 75.400 6:00 20"],
-      ["B1 7.050 6:00 30", "B2 32.330 6:00 30", "B3 78.150 6:00 30"],
-    )
-    expect result == printed_pairs([
-      "A1,5.000,6:00,20.00,B3,78.150,6:00,30.00,10.00",
-      "A2,30.050,6:00,20.00,B2,32.330,6:00,30.00,10.00",
-      "A3,75.400,6:00,20.00,B1,7.050,6:00,30.00,10.00",
-    ])
-  })
-}
-
-test "a pair by hand changes no weld, replaced stretch or warning" with scenarios {
-  command = "old new --csv {each("welds", "replaced")}"
-  with_examples(() => {
-    expect run_command("{command} --pair A1=B4") == run_command(command)
-
-    write_file("old", even_tally(20, []) + "P1,30,pit,6:00,20\n")
-    write_file("new", even_tally(20, []) + "Q1,42,pit,6:00,55\n")
-    result = run_command("{command} --pair P1=Q1")
-    expect result == run_command(command) and result.stderr.contains("warning")
-  })
-}
-
-test "a bad id is refused even if the runs can't be aligned" with scenarios {
-  with_examples(() => {
-    expect run_command("old new --max-slip 0 --pair A1=B1").exit_code == 1
-    expect run_command("old new --max-slip 0 --pair A1=B9")
-      == refused(2, `--pair A1=B9: in the new run, "B9" fits no defect`)
-  })
-}
-
-test "a pair may name a line, have a second =, and lie outside the alignment" with scenarios {
-  older = tally_with_pits(older_example.utf8_lossy(), ["A1 30.050 6:00 48"])
-  newer = tally_with_pits(newer_example.utf8_lossy(), ["B1 33.100 8:30 50", "B=2 97.950 4:10 62"])
-  with_examples(() => {
-    write_file("old", older + "\n,95.000,corrosion,4:00,41")
-    write_file("new", newer)
-    expect run_command("old new --pair 'line 13=B=2' --pair A1=B1 --years 7 --csv digs")
-      == printed_digs([
-        `"1","new","B=2","paired","G10","2.930","97.950","4:10","62.00","3.00","2.6"`,
-      ])
   })
 }
 
