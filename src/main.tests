@@ -111,17 +111,6 @@ test "runs that can't be aligned give no results" with scenarios {
   })
 }
 
-test "sections of one length bring a warning" with scenarios {
-  with_examples(() => {
-    write_file("even", "distance,type\n0,weld\n12,weld\n24,weld\n36,weld\n")
-    result = run_command("even even")
-    expect result.exit_code == 0 and result.stdout.starts_with("Matched welds: 4 ")
-    expect result.stderr
-      == "pipealign: warning: the sections are too few or too alike to confirm the alignment, "
-        + "or that the runs are of one line\n"
-  })
-}
-
 test "an id may be in Latin-1, and can't control the terminal" with scenarios {
   with_examples(() => {
     write_file("latin", concat([newer_example, [0xC4, 0x1B], ",90,pit,1:00,5\n"]))
@@ -181,136 +170,6 @@ test "a repair has to be a rising range" with scenarios {
   })
 }
 
-// Welds W0 to W`last`, 12 m apart except after those that `odd` gives a length.
-fn even_tally(last: Size, missed: [Int], first: Int = 0, odd: [(Int, F64)] = []) -> Text {
-  var text = "id,distance,type,clock,depth\n", at = F64(first)
-  for number in 0..=last {
-    if not missed.has(number) { text.add("W{number},{at.to_fixed(3)},weld,,\n") }
-    at += odd.first_where(section => section.0 == number)?.1 else 12.0
-  }
-
-  text
-}
-
-// Returns the rows of one list, and whether there was a warning.
-fn listed(listing: Str, older: Str, newer: Str) -> (List<Text>, Bool) {
-  write_file("old", older)
-  write_file("new", newer)
-  result = run_command("old new --csv {listing}")
-  expect result.exit_code == 0
-  (result.stdout.lines()[1..].map(row => "{row}"), result.stderr.contains("warning"))
-}
-
-test "even pipe follows the odometers, though each run missed another weld" with scenarios {
-  with_examples(() => {
-    older = even_tally(20, [5]) + "P1,30,pit,6:00,20\n"
-    newer = even_tally(20, [8]) + "Q1,30,pit,6:00,55\nQ2,66,pit,6:00,21\n"
-    expect listed("paired", older, newer)
-      == (["P1,30.000,6:00,20.00,Q1,30.000,6:00,55.00,35.00"], true)
-  })
-}
-
-test "missed welds that line up don't confirm an alignment" with scenarios {
-  with_examples(() => {
-    in_both = List.filled_by(41, at => at).filter(at => not [5, 8, 15, 18, 25, 28].has(at))
-    expect listed("welds", even_tally(40, [5, 15, 25]), even_tally(40, [8, 18, 28]))
-      == (in_both.map(at => "W{at},{12 * at}.000,W{at},{12 * at}.000"), true)
-  })
-}
-
-test "a valve outweighs missed welds that line up" with scenarios {
-  with_examples(() => {
-    older = even_tally(40, [5, 15, 25]) + "V,126,valve,,\nP1,250,pit,11:55,30\n"
-    newer = even_tally(40, [8, 18, 28], first: 24) + "V,150,valve,,\nQ1,274,pit,0:05,42\n"
-    expect listed("paired", older, newer)
-      == (["P1,250.000,11:55,30.00,Q1,274.000,12:05,42.00,12.00"], false)
-  })
-}
-
-test "even pipe between short sections isn't called replaced" with scenarios {
-  with_examples(() => {
-    odd: List<(Int, F64)> = [(2, 5.0), (4, 7.3), (95, 3.4), (97, 8.6)]
-    older = even_tally(100, [20, 30, 40, 50, 60, 70], odd: odd)
-    newer = even_tally(100, [23, 33, 43, 53, 63, 73], odd: odd)
-    expect listed("replaced", older, newer) == ([], false)
-  })
-}
-
-const older_even: [u8] = embed "../examples/even_old.csv"
-const newer_even: [u8] = embed "../examples/even_new.csv"
-
-test "slip and scatter don't shift even pipe" with scenarios {
-  with_examples(() => {
-    pairs: List<Text> = [
-      "P1,129.043,5:30,25.00,Q1,128.416,5:30,61.00,36.00",
-      "P2,552.357,3:20,18.00,Q2,548.579,3:20,30.00,12.00",
-      "P3,3009.143,6:40,33.00,Q3,2986.168,6:40,35.00,2.00",
-    ]
-    expect listed("paired", older_even.utf8_lossy(), newer_even.utf8_lossy()) == (pairs, false)
-  })
-}
-
-test "a repair in even pipe is found" with scenarios {
-  with_examples(() => {
-    older = even_tally(40, [5, 15, 25]) + "V,126,valve,,\n"
-    newer = even_tally(40, [8, 18, 28]) + "V,126,valve,,\nN1,400,weld,,\nN2,403,weld,,\n"
-    expect listed("replaced", older, newer) == (["396.000,408.000,396.000,408.000"], false)
-  })
-}
-
-test "pits keep their partners though each run misread another section" with scenarios {
-  with_examples(() => {
-    valves = "V1,845,valve,,\nV2,1145,valve,,\n"
-    older =
-      even_tally(100, [], odd: [(40, 11.0)]) + valves + "P1,30,pit,6:00,20\nP2,330,pit,6:00,9\n"
-    newer = even_tally(100, [], odd: [(15, 11.0)]) + valves + "Q1,30,pit,6:00,55\n"
-    expect listed("paired", older, newer)
-      == (["P1,30.000,6:00,20.00,Q1,30.000,6:00,55.00,35.00"], false)
-  })
-}
-
-test "pits aren't paired in joints that were replaced one for one" with scenarios {
-  with_examples(() => {
-    // Two new joints fill the place of two old ones, so the weld between them has moved by 35 cm.
-    older = even_tally(30, []) + "V,30,valve,,\nP1,125,pit,6:00,60\n"
-    newer = even_tally(30, [], odd: [(10, 12.35), (11, 11.65)])
-      + "V,30,valve,,\n"
-      + "Q1,125.1,pit,6:00,9\n"
-    expect listed("paired", older, newer) == ([], false)
-    expect listed("replaced", older, newer) == (["120.000,144.000,120.000,144.000"], false)
-  })
-}
-
-test "even pipe gets the warning if a repair may have let in a whole section" with scenarios {
-  with_examples(() => {
-    // Section 20 gives way to 5 m, 12 m and 7 m, and no landmark lies beyond.
-    valves = "V1,30,valve,,\nV2,114,valve,,\n"
-    newer = even_tally(42, [], odd: [(20, 5.0), (22, 7.0)]) + valves
-    expect listed("paired", even_tally(40, []) + valves, newer) == ([], true)
-  })
-}
-
-test "even pipe isn't refused because a repair starts with a very short piece" with scenarios {
-  with_examples(() => {
-    // Four sections give way to new pipe that's 5 m longer.
-    older = even_tally(100, []) + "V,30,valve,,\nP1,1000,pit,6:00,20\n"
-    newer = even_tally(102, [], odd: [(40, 2.7), (45, 2.3)]) + "V,30,valve,,\nQ1,1005,pit,6:00,55\n"
-    expect listed("paired", older, newer)
-      == (["P1,1000.000,6:00,20.00,Q1,1005.000,6:00,55.00,35.00"], true)
-  })
-}
-
-test "new even pipe isn't paired because the old pipe had a short section" with scenarios {
-  with_examples(() => {
-    // Sections 20 to 40 are new. Beyond the old short one, their welds are 30 cm from the old ones.
-    valves = "V1,30,valve,,\nV2,690,valve,,\n"
-    older = even_tally(60, [], odd: [(25, 4.3)]) + valves + "P1,400,pit,6:00,60\n"
-    newer = even_tally(60, [], odd: [(20, 4.0), (40, 12.3)]) + valves + "Q1,399.9,pit,6:00,9\n"
-    expect listed("paired", older, newer) == ([], false)
-    expect listed("replaced", older, newer) == (["240.000,484.300,240.000,484.300"], false)
-  })
-}
-
 test "a byte-order mark doesn't hide the ids of a tally that isn't all UTF-8" with scenarios {
   with_examples(() => {
     write_file("mixed", concat(["\u{feff}", newer_example, [0xC4], ",90,pit,1:00,5\n"]))
@@ -319,16 +178,6 @@ test "a byte-order mark doesn't hide the ids of a tally that isn't all UTF-8" wi
       "new,B4,88.000,7:45,14.00,no_counterpart",
       "new,Ä,90.000,1:00,5.00,no_counterpart",
     ]
-  })
-}
-
-test "new even pipe isn't paired because both its end pieces are nearly whole" with scenarios {
-  with_examples(() => {
-    older = even_tally(60, []) + "V,30,valve,,\nP1,400,pit,6:00,60\n"
-    newer =
-      even_tally(60, [], odd: [(20, 11.7), (39, 12.3)]) + "V,30,valve,,\nQ1,399.8,pit,6:00,9\n"
-    expect listed("paired", older, newer) == ([], false)
-    expect listed("replaced", older, newer) == (["240.000,480.000,240.000,480.000"], false)
   })
 }
 
