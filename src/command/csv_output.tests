@@ -1,5 +1,5 @@
 // The lists that --csv prints, and how their cells are quoted.
-import server/scenarios
+import server/scenarios { CommandResult }
 import ../main { newer_example, older_example, run_examples, run_on }
 
 test "prints each list as CSV" with scenarios {
@@ -28,21 +28,31 @@ test "prints each list as CSV" with scenarios {
   ]
 }
 
-test "an id can't become a formula" with scenarios {
-  newer = concat([newer_example, "=1+1,90,pit,1:00,5\n"])
-  expect run_on(older_example, newer, "--csv new").stdout.contains("'=1+1")
-}
-
-test "a row with an = in an id is in quotes, whatever the options" with scenarios {
-  options = each("", "--pair A1=B1")
-  newer = concat([newer_example, "B=5,90,pit,1:00,5\n"])
-  expect run_on(older_example, newer, "--csv new {options}").stdout.lines()[3]
-    == `"new","B=5","90.000","1:00","5.00","no_counterpart"`
-}
-
-test "with --pair, an id still can't become a formula" with scenarios {
-  id = each("=1", "=B=1", "+B=1", "-B=1", "@B=1", "B =1", "B;=1", "B=1;=1", "B=1\t=1", "B==1")
+test "an id with an = is in quotes and can't become a formula, whatever the options"
+    with scenarios {
+  // A spreadsheet may also start a cell after a semicolon or a tab.
+  (id, written) = each(
+    ("=1", "'=1"),
+    ("=1+1", "'=1+1"),
+    ("=B=1", "'=B=1"),
+    ("+B=1", "'+B=1"),
+    ("-B=1", "'-B=1"),
+    ("@B=1", "'@B=1"),
+    ("B;=1", "B;'=1"),
+    ("B=1;=1", "B=1;'=1"),
+    ("B=1\t=1", "B=1\t'=1"),
+    ("B=5", "B=5"),
+    ("B =1", "B =1"),
+    ("B==1", "B==1"),
+  )
   newer = concat([newer_example, "{id},90,pit,1:00,5\n"])
-  expect run_on(older_example, newer, "--csv new --pair A1=B1")
-    == run_on(older_example, newer, "--csv new")
+  expect run_on(older_example, newer, "--csv new {each("", "--pair A1=B1")}") == CommandResult {
+    stdout: """
+      run,id,distance,clock,depth,reason
+      new,B3,53.510,5:30,8.00,replaced_pipe
+      new,B4,88.000,7:45,14.00,no_counterpart
+      "new","{written}","90.000","1:00","5.00","no_counterpart"
+
+      """,
+  }
 }
