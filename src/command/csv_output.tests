@@ -1,6 +1,6 @@
 // The lists that --csv prints, and how their cells are quoted.
 import server/scenarios { CommandResult }
-import ../main { newer_example, older_example, run_examples, run_on }
+import ../main { newer_example, older_example, run_examples, run_on, short_line, tally, weld_rows }
 
 test "prints each list as CSV" with scenarios {
   expect run_examples("--csv paired").stdout.lines() == [
@@ -52,6 +52,19 @@ test "an id with an = is in quotes and can't become a formula, whatever the opti
       new,B3,53.510,5:30,8.00,replaced_pipe
       new,B4,88.000,7:45,14.00,no_counterpart
       "new","{written}","90.000","1:00","5.00","no_counterpart"
+
+      """,
+  }
+}
+
+test "only the row that could be a formula is quoted, and figures are rounded" with scenarios {
+  older = tally(weld_rows("W", short_line))
+  newer = tally(weld_rows("G", short_line), ["@B1,5.000,pit,0:05,12", "B2,30.000,pit,6.25,14.005"])
+  expect run_on(older, newer, "--csv new") == CommandResult {
+    stdout: """
+      run,id,distance,clock,depth,reason
+      "new","'@B1","5.000","12:05","12.00","no_counterpart"
+      new,B2,30.000,6:15,14.01,no_counterpart
 
       """,
   }

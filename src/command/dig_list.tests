@@ -1,11 +1,7 @@
 // The dig list and its options.
 import server/scenarios { CommandResult }
-import ../main { example_report, newer_pipe, older_pipe, refused, run_examples, run_on, tally }
-
-const dig_header = "dig,run,id,reason,weld_id,offset,distance,clock,depth,rate,years_left\n"
-
-pub fn printed_digs(rows: [Text]) -> CommandResult {
-  CommandResult { stdout: dig_header + rows.map(row => "{row}\n").join("") }
+import ../main {
+  example_report, newer_pipe, older_pipe, printed_digs, refused, run_examples, run_on, tally,
 }
 
 test "with --years, the report ends with the dig list" with scenarios {
@@ -22,7 +18,7 @@ test "with --years, the report ends with the dig list" with scenarios {
 
 test "a dig list may be empty" with scenarios {
   expect run_examples("--years 7").stdout == example_report.utf8_lossy() + "\nDefects to dig: 0\n"
-  expect run_examples("--years 7 --csv digs") == CommandResult { stdout: dig_header }
+  expect run_examples("--years 7 --csv digs") == printed_digs([])
 }
 
 test "--years changes no other list" with scenarios {

@@ -1,15 +1,8 @@
 // The pairs that --pair makes, and then those that it refuses.
 import server/scenarios { CommandResult }
 import ../main {
-  even_welds, newer_pipe, older_pipe, refused, run_examples, run_on, tally, weld_rows,
-}
-import ./dig_list { printed_digs }
-
-const paired_header =
-  "old_id,old_distance,old_clock,old_depth,new_id,new_distance,new_clock,new_depth,depth_change\n"
-
-fn printed_pairs(rows: [Text]) -> CommandResult {
-  CommandResult { stdout: paired_header + rows.map(row => "{row}\n").join("") }
+  even_welds, newer_pipe, older_pipe, printed_digs, printed_pairs, refused, run_examples, run_on,
+  tally, weld_rows,
 }
 
 fn refused_as_replaced(pair: Str, run: Str, id: Str) -> CommandResult {
