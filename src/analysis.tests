@@ -1,5 +1,6 @@
 import ./tally { Defect, Distance, Metres, Weld }
-import ./surveys { Plan, Repair, SuddenSlip, simulate_runs }
+import ./simulated/checks { analyzed, expect_weld_for_weld, shifted_welds }
+import ./simulated/surveys { MissedPercent, Plan, Repair, SectionNumber, SuddenSlip, simulate_runs }
 
 // A repair whose new welds were all missed leaves no trace, so it has to come from the records.
 fn untraced(repairs: [Repair], newer: Tally) -> List<Span> {
@@ -141,7 +142,6 @@ type Landmark = valve | short_section | neither
 // Pipe cut to one length, as two tools might see it. The scatter is in millimetres.
 data EvenLine { seed: u16, extra_sections: u8, scatter: Scatter, missed_percent: MissedPercent }
 type Scatter = Int where 0 <= it <= 40
-type MissedPercent = Int where 0 <= it <= 15
 
 fn EvenLine.plan(self) -> Plan {
   Plan {
@@ -151,14 +151,6 @@ fn EvenLine.plan(self) -> Plan {
     jitter: F64(@scatter) / 1000.0,
     missed: F64(@missed_percent) / 100.0,
   }
-}
-
-// Expects each weld that both runs saw to be matched with itself, and no other match.
-fn expect_weld_for_weld(outcome: Analysis) {
-  older_ids = Set.of(outcome.older.welds.map(weld => weld.id))
-  in_both = outcome.newer.welds.map(weld => weld.id).filter(id => older_ids.has(id))
-  expect outcome.alignment.matches.map(pair => outcome.older.welds[pair.older].id) == in_both
-  expect outcome.alignment.matches.map(pair => outcome.newer.welds[pair.newer].id) == in_both
 }
 
 test "unchanged even pipe is matched weld for weld, whichever welds are missed" (
@@ -312,11 +304,6 @@ fn even_with_valves() -> Plan {
   Plan { sections: 100, spread: 0.0, short: 0.0, missed: 0.0, max_origin: 0.0, valves: [70, 95] }
 }
 
-fn analyzed(plan: Plan, seed: Int) -> Analysis {
-  (older, newer) = simulate_runs(plan, seed)
-  analyze(older, newer, Settings {})
-}
-
 test "missing different ends of a short section doesn't shift the pipe beyond a repair" {
   ends = each((18, 19), (19, 18))
   plan = Plan {
@@ -389,15 +376,6 @@ test "even pipe is aligned to both its ends, however a repair that changes its l
   expect matches[0].older <= 5 and matches[matches.size - 1].older >= 95
 }
 
-// The original welds that are matched with another.
-fn shifted_welds(outcome: Analysis) -> Int {
-  outcome.alignment.matches.count(pair => {
-    id = outcome.newer.welds[pair.newer].id
-    id.starts_with("W") and id != outcome.older.welds[pair.older].id
-  })
-}
-
-type SectionNumber = Size where it < 60
 type SlipTenths = Int where -20 <= it <= 10
 type MissedEnds = neither | both_start | older_start | older_end
 

@@ -1,4 +1,4 @@
-import ./surveys { Plan, Repair, simulate_runs }
+import ./simulated/surveys { Plan, Repair, simulate_runs }
 
 type Place = Size where it < 1800
 

@@ -1,5 +1,6 @@
 import ./samples { tally_of }
-import ./surveys { Plan, Repair, simulate_runs }
+import ./simulated/checks { expect_true_alignment }
+import ./simulated/surveys { Plan, Repair, simulate_runs }
 import ./tally { Metres }
 
 const line: List<F64> = [0.0, 12.1, 23.5, 35.9, 45.7, 57.6, 68.3, 80.9, 92.1, 102.3, 114.6]
@@ -54,18 +55,6 @@ test "a valve settles sections of one length" {
 test "finds nothing without a section in common" {
   expect matched(line, []) == "" and matched([5.0], line) == ""
   expect matched(line, [0.0, 3.0, 5.0]) == ""
-}
-
-// Expects no wrong match, and at least 99 in 100 of the welds that both runs saw.
-fn expect_true_alignment(older: Tally, newer: Tally) {
-  found = find(older, newer, Odometry {})
-  expect found.is_convincing
-  for pair in found.matches {
-    expect older.welds[pair.older].id == newer.welds[pair.newer].id
-  }
-
-  older_ids = Set.of(older.welds.map(weld => weld.id))
-  expect found.matches.size * 100 >= newer.welds.count(weld => older_ids.has(weld.id)) * 99
 }
 
 test "aligns long lines with repairs and reroutes" {

@@ -1,9 +1,9 @@
 // Simulates two inspections of one pipeline. A feature has the same id in both runs, so a test
 // knows the true answer. Ids in new pipe start with N.
 import random
-import ./alignment { Run }
-import ./samples { distance_of }
-import ./tally { Defect, Depth, Distance, Tally, Weld }
+import ../alignment { Run }
+import ../samples { distance_of }
+import ../tally { Defect, Depth, Distance, Tally, Weld }
 
 // `removed` sections from number `at` give way to new pipe that's longer by `extra` metres.
 pub data Repair { at: Size, removed: Size, extra: F64 = 0.0, pieces: Pieces = :cut_to_fit }
@@ -32,6 +32,11 @@ pub data Plan {
   repairs: List<Repair> = [],
   pits: Size = 0,
 }
+
+// Tests draw these for their plans.
+pub type SectionNumber = Size where it < 60
+pub type MissedPercent = Int where 0 <= it <= 15
+pub type Misreading = Int where -3 <= it <= 3  // in centimetres
 
 type Feature { id: Text, at: F64 }
 type Pit { id: Text, at: F64, clock: Int, depth: Int }
@@ -182,4 +187,13 @@ pub fn part(run: Tally, first: Size, end: Size) -> Tally {
   origin = run.welds[first].distance
   welds = run.welds[first..end].map(weld => Weld { ..weld, distance: weld.distance - origin })
   Tally { welds, valves: [], defects: [] }
+}
+
+// The same welds, at the reading that's given for each one's number and distance.
+pub fn reread(take run: Tally, reading: fn(Int, F64) -> F64) -> Tally {
+  for at in 0..run.welds.size {
+    run.welds[at].distance = distance_of(reading(at, F64(run.welds[at].distance)))
+  }
+
+  run
 }
