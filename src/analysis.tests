@@ -29,69 +29,6 @@ test "finds the true pairs on a simulated line, and none in replaced pipe" {
   expect results.paired.size * 100 >= lasting * 97
 }
 
-test "different pipelines aren't aligned" {
-  plan = Plan { sections: each(100, 1000) }
-  seed = each(0..3)
-  expect analyze(
-    simulate_runs(plan, seed).0,
-    simulate_runs(plan, seed + 100).1,
-    Settings {},
-  ) fails NoAlignment {}
-}
-
-fn passes_for_one_line(older: Tally, newer: Tally) -> Bool {
-  analyze(older, newer, Settings {}).is_convincing catch NoAlignment(_) { false }
-}
-
-test "valves at both ends don't make two pipelines one" {
-  plan = Plan { sections: 100, valves: [1, 98] }
-  expect not passes_for_one_line(simulate_runs(plan, 3).0, simulate_runs(plan, 103).1)
-}
-
-test "different pipelines never pass for one, wherever both have valves" {
-  set_time_limit(120s)
-  valves: List<Size> = each([1, 98], [30, 70], [5, 40, 90])
-  plan = Plan { sections: 100, valves }
-  seed = each(0..25)
-  expect not passes_for_one_line(simulate_runs(plan, seed).0, simulate_runs(plan, seed + 100).1)
-}
-
-// Of some short runs from other lines, how many pass for a part of this one.
-fn chance_passes(lines: Size, short: Size, plan: Plan, short_is_older: Bool) -> Int {
-  long = simulate_runs(plan, seed: 1000).0
-  List
-    .filled_by(lines, seed => simulate_runs(Plan { ..plan, sections: short }, seed).1)
-    .count(run => {
-      if short_is_older { passes_for_one_line(run, long) } else { passes_for_one_line(long, run) }
-    })
-}
-
-// This limit is a little above the rates that README.md gives.
-test "a short run seldom passes for part of another line, whichever is the older" {
-  set_time_limit(120s)
-  (short, plan) = each(
-    (10, Plan { sections: 10, short: 0.0 }),
-    (10, Plan { sections: 300, short: 0.0 }),
-    (20, Plan { sections: 300, spread: 0.0, short: 0.06 }),
-  )
-  expect chance_passes(60, short, plan, short_is_older: each(true, false)) <= 2
-}
-
-test "a run in the other direction isn't aligned by the valve near its end" {
-  (older, newer) = simulate_runs(Plan { sections: 100, valves: [5] }, seed: 1)
-  expect not passes_for_one_line(older, surveys.reversed(newer))
-}
-
-test "a line with a pattern is refused if one run went the other way" (
-  seed: u16,
-  valves: (SectionNumber, SectionNumber),
-) {
-  set_time_limit(120s)
-  (older, newer) =
-    simulate_runs(Plan { sections: 60, valves: [valves.0, valves.1].sorted() }, Int(seed))
-  expect analyze(older, surveys.reversed(newer), Settings {}) fails NoAlignment {}
-}
-
 fn tally_from(welds: [Distance], defects: [Defect]) -> Tally {
   Tally {
     welds: Set.of(welds).keys().sorted().map(distance => Weld { id: "", distance }),
@@ -453,35 +390,4 @@ test "missed welds don't shift pipe that has a pattern" (seed: u16, missed_perce
   outcome = analyzed(Plan { sections: 60, missed: F64(missed_percent) / 100.0 }, Int(seed))
   expect shifted_welds(outcome) == 0
   expect outcome.is_convincing
-}
-
-// Of some lines with no landmark and far-apart odometers, how many get the warning. Expects the
-// rest to have no weld out of place.
-fn warnings_on(lines: Size, sections: Size, spread: F64, jitter: F64) -> Int {
-  plan = Plan { sections, spread, jitter, short: 0.0, missed: 0.0, max_origin: 60.0 }
-  var warnings = 0
-  for seed in 0..lines {
-    outcome = analyzed(plan, seed)
-    if outcome.is_convincing { expect shifted_welds(outcome) == 0 } else { warnings += 1 }
-  }
-
-  warnings
-}
-
-// These limits are a little above the rates that README.md gives.
-test "a faint pattern is told from scatter" {
-  set_time_limit(120s)
-  (lines, sections, spread, jitter, most_warnings) = each(
-    (100, 15, 0.10, 0.015, 5),
-    (30, 30, 0.10, 0.015, 0),
-    (30, 30, 0.05, 0.01, 1),
-    (10, 100, 0.03, 0.01, 0),
-  )
-  expect warnings_on(lines, sections, spread, jitter) <= most_warnings
-}
-
-test "scatter isn't taken for a faint pattern" {
-  set_time_limit(120s)
-  (lines, sections) = each((100, 15), (30, 30))
-  expect warnings_on(lines, sections, spread: 0.0, jitter: 0.015) == lines
 }

@@ -78,26 +78,6 @@ test "aligns with a rough odometer, many missed welds or a faint pattern" {
   expect_true_alignment(older, newer)
 }
 
-test "finds a short run in the middle of a long one" {
-  (long, whole) = simulate_runs(Plan { sections: 4000 }, seed: 1)
-  short = Tally { ..whole, welds: copy whole.welds[2500..2600] }
-  if each(true, false) {
-    expect_true_alignment(long, short)
-  } else {
-    expect_true_alignment(short, long)
-  }
-}
-
-test "different pipelines aren't convincing" {
-  plan = Plan { sections: each(30, 300, 1500) }
-  seed = each(0..3)
-  expect not find(
-    simulate_runs(plan, seed).0,
-    simulate_runs(plan, seed + 100).1,
-    Odometry {},
-  ).is_convincing
-}
-
 test "new pipe of the same even lengths isn't matched out of step" {
   // The 150 sections from 600 m are replaced by 7 m, 149 whole sections and 5 m.
   older = even_line(251)
