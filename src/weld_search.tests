@@ -1,6 +1,6 @@
+// Lines that are written out by hand: first with a pattern, then even, and then even with repairs.
+// The folder simulated has the lines that are drawn at random.
 import ./samples { tally_of }
-import ./simulated/checks { expect_true_alignment }
-import ./simulated/surveys { Plan, Repair, simulate_runs }
 import ./tally { Metres }
 
 const line: List<F64> = [0.0, 12.1, 23.5, 35.9, 45.7, 57.6, 68.3, 80.9, 92.1, 102.3, 114.6]
@@ -41,6 +41,16 @@ test "leaves out a replaced stretch, even if its length changed" {
   expect matched(line, newer) == "0=0 1=1 2=2 3=3 6=7 7=8 8=9 9=10 10=11"
 }
 
+test "finds nothing without a section in common" {
+  expect matched(line, []) == "" and matched([5.0], line) == ""
+  expect matched(line, [0.0, 3.0, 5.0]) == ""
+}
+
+test "a missed weld isn't preferred to matching it" {
+  welds = [0.0, 12.0, 12.054, 12.109, 12.165, 12.166, 12.167, 12.168]
+  expect matched(welds, welds) == "0=0 1=1 2=2 3=3 4=4 5=5 6=6 7=7"
+}
+
 test "sections of one length are followed, but aren't convincing" {
   found = find(tally_of(even_line(5)), tally_of(even_line(4, first: 12.3)), Odometry {})
   expect shown(found) == "1=0 2=1 3=2 4=3"
@@ -50,54 +60,6 @@ test "sections of one length are followed, but aren't convincing" {
 test "a valve settles sections of one length" {
   found = find(tally_of(even_line(6), [40.0]), tally_of(even_line(6), [16.0]), Odometry {})
   expect shown(found) == "2=0 3=1 4=2 5=3"
-}
-
-test "finds nothing without a section in common" {
-  expect matched(line, []) == "" and matched([5.0], line) == ""
-  expect matched(line, [0.0, 3.0, 5.0]) == ""
-}
-
-test "aligns long lines with repairs and reroutes" {
-  repairs: List<Repair> = [
-    Repair { at: 100, removed: 1 },
-    Repair { at: 400, removed: 30 },
-    Repair { at: 900, removed: 5, extra: 3000.0 },
-    Repair { at: 1500, removed: 250, extra: -2500.0 },
-  ]
-  (older, newer) = simulate_runs(Plan { sections: 2500, repairs }, seed: each(0..4))
-  expect_true_alignment(older, newer)
-}
-
-test "aligns with a rough odometer, many missed welds or a faint pattern" {
-  plan = each(
-    Plan { sections: 1000, jitter: 0.04, spread: 0.5 },
-    Plan { sections: 1000, missed: 0.08 },
-    Plan { sections: 1000, spread: 0.05 },
-  )
-  (older, newer) = simulate_runs(plan, seed: each(0..2))
-  expect_true_alignment(older, newer)
-}
-
-test "new pipe of the same even lengths isn't matched out of step" {
-  // The 150 sections from 600 m are replaced by 7 m, 149 whole sections and 5 m.
-  older = even_line(251)
-  newer = older[..51] + even_line(150, first: 607.0) + older[200..]
-  found = find(tally_of(older, [5.0, 2995.0]), tally_of(newer, [5.0, 2995.0]), Odometry {})
-  for pair in found.matches { expect older[pair.older] == newer[pair.newer] }
-
-  // With no pattern to go by, the gap may take in a few original sections too.
-  expect found.matches.count(pair => pair.older <= 40 or pair.older >= 210) == 82
-}
-
-test "a missed weld isn't preferred to matching it" {
-  welds = [0.0, 12.0, 12.054, 12.109, 12.165, 12.166, 12.167, 12.168]
-  expect matched(welds, welds) == "0=0 1=1 2=2 3=3 4=4 5=5 6=6 7=7"
-}
-
-test "sections of one length are followed past a repair" {
-  extra = each(0.0, 4.0)
-  newer = even_line(3) + [29.0, 34.0, 39.0] + even_line(3, first: 48.0 + extra)
-  expect matched(even_line(7), newer) == "0=0 1=1 2=2 4=6 5=7 6=8"
 }
 
 // Expects each weld that both runs saw to be matched with the one that's `offset` further on.
@@ -153,17 +115,6 @@ test "valves that only one run saw don't shift even pipe" {
   _ = expect_offset(older_spaced, tally_of(even_line(60), [186.0, 306.0]), 0)
 }
 
-test "two valves show that whole sections were let into even pipe" {
-  older = tally_of(even_line(60), [30.0, 90.0, 570.0, 666.0])
-  found = find(older, tally_of(even_line(61), [30.0, 90.0, 582.0, 678.0]), Odometry {})
-  for pair in found.matches {
-    expect pair.older > 7 or pair.newer == pair.older
-    expect pair.older < 48 or pair.newer == pair.older + 1
-  }
-
-  expect found.matches.size == 60
-}
-
 // Five sections from `first` read 2% long.
 fn slipped(first: F64) -> List<F64> {
   even_line(60).map(at => at + 0.02 * (at - first).clamp(0.0, 60.0))
@@ -193,6 +144,34 @@ test "even pipe of wildly different lengths is aligned within any tolerance" {
   run = tally_of(welds.reversed().map(at => -at) + [5.0e8])
   found = find(run, tally_of(welds), Odometry { tolerance: 1_000_000_000 })
   expect not found.matches.is_empty()
+}
+
+test "sections of one length are followed past a repair" {
+  extra = each(0.0, 4.0)
+  newer = even_line(3) + [29.0, 34.0, 39.0] + even_line(3, first: 48.0 + extra)
+  expect matched(even_line(7), newer) == "0=0 1=1 2=2 4=6 5=7 6=8"
+}
+
+test "new pipe of the same even lengths isn't matched out of step" {
+  // The 150 sections from 600 m are replaced by 7 m, 149 whole sections and 5 m.
+  older = even_line(251)
+  newer = older[..51] + even_line(150, first: 607.0) + older[200..]
+  found = find(tally_of(older, [5.0, 2995.0]), tally_of(newer, [5.0, 2995.0]), Odometry {})
+  for pair in found.matches { expect older[pair.older] == newer[pair.newer] }
+
+  // With no pattern to go by, the gap may take in a few original sections too.
+  expect found.matches.count(pair => pair.older <= 40 or pair.older >= 210) == 82
+}
+
+test "two valves show that whole sections were let into even pipe" {
+  older = tally_of(even_line(60), [30.0, 90.0, 570.0, 666.0])
+  found = find(older, tally_of(even_line(61), [30.0, 90.0, 582.0, 678.0]), Odometry {})
+  for pair in found.matches {
+    expect pair.older > 7 or pair.newer == pair.older
+    expect pair.older < 48 or pair.newer == pair.older + 1
+  }
+
+  expect found.matches.size == 60
 }
 
 test "a lone valve doesn't vouch for pipe beyond a repair that may have changed the length" {
@@ -237,14 +216,6 @@ test "new even pipe isn't matched, wherever the old pipe had a short section" {
   expect found.matches.map(pair => pair.older)
     == List.filled_by(61, at => Size(at)).filter(at => at <= 20 or at >= 41)
   expect found.matches.all(pair => pair.newer == pair.older)
-}
-
-test "finds the pipe beyond a reroute near the end of a very long line" {
-  set_time_limit(120s)
-  repairs: List<Repair> = [Repair { at: 59_930, removed: 3, extra: 500.0 }]
-  (older, newer) = simulate_runs(Plan { sections: 60_000, missed: 0.0, repairs }, seed: 0)
-  found = find(older, newer, Odometry {})
-  expect found.matches.count(pair => pair.older >= 59_933) == 68
 }
 
 test "new even pipe isn't matched, however long it is and however far out of step" {

@@ -1,8 +1,10 @@
-// Draws lines of many kinds, and expects every weld that both runs saw to be matched with itself.
-import ./alignment { Run }
-import ./analysis { Analysis }
-import ./simulated/checks { analyzed, compared, expect_weld_for_weld, replacements }
-import ./simulated/surveys { Misreading, Plan, Repair, reread, simulate_runs }
+// Unchanged pipe is matched weld for weld, despite rough readings, slip and missed welds.
+import ../alignment { Run }
+import ../analysis { Analysis }
+import ./checks {
+  analyzed, compared, expect_true_alignment, expect_weld_for_weld, replacements, shifted_welds,
+}
+import ./surveys { MissedPercent, Misreading, Plan, reread, simulate_runs }
 
 fn expect_unchanged(outcome: Analysis) {
   expect_weld_for_weld(outcome)
@@ -52,16 +54,6 @@ test "three sections in a row that are just within the tolerance aren't called r
   expect_unchanged(compared(older, newer))
 }
 
-test "a rough reading beside a repair doesn't widen it" (seed: u16, error: Misreading) {
-  repairs: List<Repair> = [Repair { at: 20, removed: 1 }]
-  plan = Plan { sections: 40, short: 0.0, jitter: 0.0, missed: 0.0, repairs }
-  (older, exact) = simulate_runs(plan, Int(seed))
-  newer = reread(exact, (number, at) => if number == 20 { at + F64(error) / 50.0 } else { at })
-  outcome = compared(older, newer)
-  expect_weld_for_weld(outcome)
-  expect replacements(outcome) == 1
-}
-
 test "a steady slip costs no match, wherever each run starts" {
   set_time_limit(120s)
   seed = each(0..60)
@@ -70,4 +62,21 @@ test "a steady slip costs no match, wherever each run starts" {
   scale = each(0.982, 0.99, 1.01)
   slipped = reread(surveys.part(newer, seed % 3, 31), (_, at) => scale * at)
   expect_unchanged(compared(surveys.part(older, seed % 4, 31), slipped))
+}
+
+test "missed welds don't shift pipe that has a pattern" (seed: u16, missed_percent: MissedPercent) {
+  set_time_limit(120s)
+  outcome = analyzed(Plan { sections: 60, missed: F64(missed_percent) / 100.0 }, Int(seed))
+  expect shifted_welds(outcome) == 0
+  expect outcome.is_convincing
+}
+
+test "aligns with a rough odometer, many missed welds or a faint pattern" {
+  plan = each(
+    Plan { sections: 1000, jitter: 0.04, spread: 0.5 },
+    Plan { sections: 1000, missed: 0.08 },
+    Plan { sections: 1000, spread: 0.05 },
+  )
+  (older, newer) = simulate_runs(plan, seed: each(0..2))
+  expect_true_alignment(older, newer)
 }
