@@ -5,7 +5,7 @@ import ./digs
 import ./forecast { Outlook }
 import ./hand_pairs
 import ./tally { Tally }
-import ./weld_search
+import ./matching
 
 pub data Settings {
   odometry: Odometry = Odometry {},
@@ -104,7 +104,7 @@ pub fn analyze(take older: Tally, take newer: Tally, settings: Settings) -> Anal
   }
 
   by_hand = hand_pairs.partners(settings.pairs, older.defects, newer.defects)
-  found = weld_search.find(older, newer, settings.odometry)
+  found = matching.find(older, newer, settings.odometry)
 
   // Any two lines have a few sections in common, so a weak alignment has to cover half of a run.
   covers_half = found.matches.size * 2 > min(older.welds.size, newer.welds.size)

@@ -2,7 +2,7 @@
 import ../alignment { Odometry }
 import ../analysis { Analysis, Settings }
 import ../tally { Tally }
-import ../weld_search
+import ../matching
 import ./surveys { Plan, simulate_runs }
 
 pub fn compared(older: Tally, newer: Tally) -> Analysis {
@@ -24,7 +24,7 @@ pub fn expect_weld_for_weld(outcome: Analysis) {
 
 // Expects no wrong match, and at least 99 in 100 of the welds that both runs saw.
 pub fn expect_true_alignment(older: Tally, newer: Tally) {
-  found = weld_search.find(older, newer, Odometry {})
+  found = matching.find(older, newer, Odometry {})
   expect found.is_convincing
   for pair in found.matches {
     expect older.welds[pair.older].id == newer.welds[pair.newer].id

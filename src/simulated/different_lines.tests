@@ -2,7 +2,7 @@
 import ../alignment { Odometry }
 import ../analysis { NoAlignment }
 import ../tally { Tally }
-import ../weld_search
+import ../matching
 import ./checks { compared }
 import ./surveys { Plan, SectionNumber, simulate_runs }
 
@@ -22,7 +22,7 @@ test "different pipelines aren't aligned" {
 test "different pipelines aren't convincing" {
   plan = Plan { sections: each(30, 300, 1500) }
   seed = each(0..3)
-  expect not weld_search.find(
+  expect not matching.find(
     simulate_runs(plan, seed).0,
     simulate_runs(plan, seed + 100).1,
     Odometry {},

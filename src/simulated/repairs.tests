@@ -3,7 +3,7 @@
 import ../alignment { Odometry, Span }
 import ../analysis { Settings }
 import ../tally { Tally }
-import ../weld_search
+import ../matching
 import ./checks { analyzed, compared, expect_true_alignment, expect_weld_for_weld, replacements }
 import ./surveys { Misreading, Plan, Repair, SectionNumber, reread, simulate_runs }
 
@@ -22,7 +22,7 @@ test "finds the pipe beyond a reroute near the end of a very long line" {
   set_time_limit(120s)
   repairs: List<Repair> = [Repair { at: 59_930, removed: 3, extra: 500.0 }]
   (older, newer) = simulate_runs(Plan { sections: 60_000, missed: 0.0, repairs }, seed: 0)
-  found = weld_search.find(older, newer, Odometry {})
+  found = matching.find(older, newer, Odometry {})
   expect found.matches.count(pair => pair.older >= 59_933) == 68
 }
 

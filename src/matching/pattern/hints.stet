@@ -1,6 +1,6 @@
 // Finds a few places that two long runs plainly share, so that the search knows where to look
 // after an offset or a reroute. They're only hints: a wrong one costs a little time.
-import ./alignment { Match }
+import ../../alignment { Match }
 import ./scoring { Pattern }
 
 // The sections in a probe.
@@ -30,7 +30,7 @@ pub fn find(
   } else {
     shared_places(newer.welds, older.welds, max_slip, budget)
       .map(((from, at)) => Match { older: at, newer: from })
-      .sorted_by(landmark => landmark.older)
+      .sorted_by(hint => hint.older)
   }
 }
 

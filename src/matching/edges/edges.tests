@@ -1,4 +1,4 @@
-import ./samples { welds_at }
+import ../../samples { welds_at }
 
 // Thirty sections in each run, matched in order but for the welds in `gap`. The newer run reads 1%
 // long, and each of `errors` lengthens one of its sections. Returns the welds that are taken back.

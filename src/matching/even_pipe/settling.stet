@@ -1,8 +1,8 @@
 // Aligns lines that have even pipe. It starts from what both runs saw, and carries on from there in
 // both directions, section by section.
-part anchoring, cut_ends, rivals, walking
+part anchoring, cut_ends, shifting, walking
 
-import ./alignment { Match, Odometry }
+import ../../alignment { Match, Odometry }
 import ./even_pipe { Line }
 
 // With fewer matches in patterned pipe, the pattern may be chance.
@@ -183,9 +183,9 @@ fn Runs.fill(self, room: Room, edit draft: Draft) -> List<Room> {
     known = @bound(left, 1) else @bound(left, -1) else panic("a room has a matched bound")
     sighting = @best_landmark(left, @shift(known)) else continue
     if sighting.support < needed { continue }
-    verdict = @verdict(sighting, left)
-    if verdict.is_guess { draft.has_guess = true }
-    if verdict.is_taken {
+    ruling = @ruling(sighting, left)
+    if ruling.is_guess { draft.has_guess = true }
+    if ruling.is_taken {
       draft.pairs.push(sighting.pair)
       return [Room { ..left, after: sighting.pair }, Room { ..left, before: sighting.pair }]
     }

@@ -1,8 +1,8 @@
-import ./simulated/surveys { Plan, Repair, simulate_runs }
+import ../../simulated/surveys { Plan, Repair, simulate_runs }
 
 type Place = Size where it < 1800
 
-fn expect_landmarks(seed: Int, place: Place) {
+fn expect_hints(seed: Int, place: Place) {
   // Sixty original sections lie between two reroutes, and before or after each.
   first = place + 60
   repairs = [first, first + 63].map(at => Repair { at, removed: 3, extra: 500.0 })
@@ -18,14 +18,14 @@ fn expect_landmarks(seed: Int, place: Place) {
   }
 }
 
-test "every stretch of sixty sections gets a landmark, however few probes the line can afford" (
+test "every stretch of sixty sections gets a hint, however few probes the line can afford" (
   seed: u16,
   place: Place,
 ) {
   set_time_limit(120s)
-  expect_landmarks(Int(seed), place)
+  expect_hints(Int(seed), place)
 }
 
 test "a probe that fits by chance doesn't hide the stretch that it's in" {
-  expect_landmarks(seed: 12, place: 680)
+  expect_hints(seed: 12, place: 680)
 }

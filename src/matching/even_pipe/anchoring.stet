@@ -83,9 +83,9 @@ fn Runs.anchor(self) -> Draft {
   // What may be two slips doesn't part runs that start and end together.
   sides = @sides_in_line(sighting.pair, @whole())
   if sighting.may_be_slip and sides < 2 {
-    rivals: List<Pair?> = [@origin, @starts()]
-    for rival in rivals {
-      if rival is some(pair) and @sides_in_line(pair, @whole()) == 2 {
+    others: List<Pair?> = [@origin, @starts()]
+    for other in others {
+      if other is some(pair) and @sides_in_line(pair, @whole()) == 2 {
         return Draft { pairs: [pair], has_guess: true }
       }
     }

@@ -1,11 +1,11 @@
 // Finds which welds of two runs are the same, by dynamic programming over the older run's welds.
 // An alignment is a chain of steps over pipe whose lengths agree, with gaps where they don't.
 import ./alignment { Match, Odometry }
-import ./edges
-import ./even_pipe
-import ./landmarks
-import ./scoring { Extent, Pattern, Scale, Scorer }
-import ./settling { Outcome }
+import ./matching/edges/edges
+import ./matching/even_pipe/even_pipe
+import ./matching/pattern/hints
+import ./matching/pattern/scoring { Extent, Pattern, Scale, Scorer }
+import ./matching/even_pipe/settling { Outcome }
 import ./tally { Metres, Tally, Weld }
 
 // A tool's precision isn't known, so the search tries each of these and keeps the best score. For
@@ -118,14 +118,14 @@ fn find_assuming(extent: Extent, older: Pattern, newer: Pattern, odometry: Odome
 
   // The odometers' fixed tolerance adds a little to the slip that a probe may show.
   max_slip = F64(odometry.max_slip) / 100.0 + 0.005
-  hints = landmarks.find(older, newer, max_slip)
+  hinted = hints.find(older, newer, max_slip)
   for share in jitter_shares {
     var search = Search {
       scorer: Scorer(older, newer, share, extent),
       older,
       newer,
       odometry,
-      landmarks: hints,
+      hinted,
     }
 
     for row in 0..older.welds.size { search.visit(row) }
@@ -158,7 +158,7 @@ type Search {
   older: read Pattern,
   newer: read Pattern,
   odometry: Odometry,
-  landmarks: [Match],
+  hinted: [Match],
   steps: List<Step> = [],
   // The steps that end in each of the next rows, by their newer weld. A row is an older weld.
   arriving: List<Map<Size, Step>> = List.filled(max_step + 1, Map<Size, Step>()),
@@ -172,7 +172,7 @@ fn Search.visit(edit self, row: Size) {
   for column, step in replace(edit @arriving[row % @arriving.size], Map()) {
     if step.chain.score < cutoff { continue }
 
-    // At the end of a run an entry leads nowhere, so it's no rival.
+    // At the end of a run an entry leads nowhere, so it can't beat a step.
     goes_on = row < @older.welds.size - 1 and column < @newer.welds.size - 1
     if goes_on and chains.get(column) is some(entry) and entry.score > step.chain.score { continue }
     chains[column] = Chain { ..step.chain, last_step: @keep(step) }
@@ -182,7 +182,7 @@ fn Search.visit(edit self, row: Size) {
 }
 
 // The best way to reach a row's likely matches without a step: by starting there, or by a gap from
-// the leading chain. They lie in line with that chain, or with a landmark.
+// the leading chain. They lie in line with that chain, or with a hint.
 fn Search.entries(self, row: Size) -> Map<Size, Chain> {
   var chains = Map<Size, Chain>()
   reach = max(min_reach, entry_budget / @older.welds.size)
@@ -192,23 +192,21 @@ fn Search.entries(self, row: Size) -> Map<Size, Chain> {
     @add_entries(edit chains, row, @in_line_with(Match { older: 0, newer: 0 }, row), reach)
   }
 
-  landmark_reach = if @has_short_run() { min_reach } else { reach }
-  for landmark in @landmarks_for(row) {
-    @add_entries(edit chains, row, @in_line_with(landmark, row), landmark_reach)
+  hint_reach = if @has_short_run() { min_reach } else { reach }
+  for hint in @hints_for(row) {
+    @add_entries(edit chains, row, @in_line_with(hint, row), hint_reach)
   }
 
   chains
 }
 
-fn Search.has_short_run(self) -> Bool {
-  landmarks.is_short(min(@older.welds.size, @newer.welds.size))
-}
+fn Search.has_short_run(self) -> Bool { hints.is_short(min(@older.welds.size, @newer.welds.size)) }
 
-// The next landmark. Most of a short run's may be wrong, so there it's each that's near enough.
-fn Search.landmarks_for(self, row: Size) -> [Match] {
-  ahead = @landmarks[@landmarks.partition_point(landmark => landmark.older < row)..]
+// The next hint. Most of a short run's may be wrong, so there it's each that's near enough.
+fn Search.hints_for(self, row: Size) -> [Match] {
+  ahead = @hinted[@hinted.partition_point(hint => hint.older < row)..]
   if not @has_short_run() { return ahead.first_items(1) }
-  ahead[..ahead.partition_point(landmark => landmark.older - row <= @newer.welds.size)]
+  ahead[..ahead.partition_point(hint => hint.older - row <= @newer.welds.size)]
 }
 
 // The newer weld that's as far from a match as the row's weld is.
@@ -280,9 +278,9 @@ fn Search.offer(edit self, from: Match, to: Match, chain: Chain) {
 
   (gain, scale) = @scorer.step(from, to, chain.scale)
   score = chain.score + gain + step_bonus
-  edit rivals = @arriving[to.older % @arriving.size]
-  if rivals.get(to.newer) is some(rival) and rival.chain.score >= score { return }
-  rivals[to.newer] = Step { from, to, gain, chain: Chain { ..chain, score, scale } }
+  edit others = @arriving[to.older % @arriving.size]
+  if others.get(to.newer) is some(other) and other.chain.score >= score { return }
+  others[to.newer] = Step { from, to, gain, chain: Chain { ..chain, score, scale } }
 }
 
 fn Search.steps_up_to(self, last_step: Size) -> List<Step> {

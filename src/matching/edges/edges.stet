@@ -3,10 +3,10 @@
 // closely as the rest of the line does.
 part mending
 
-import ./alignment { Match, Odometry }
-import ./even_pipe
-import ./scoring { median }
-import ./tally { Weld }
+import ../../alignment { Match, Odometry }
+import ../even_pipe/even_pipe
+import ../pattern/scoring { median }
+import ../../tally { Weld }
 
 // This many stretches in a row have to agree at an edge, since one may do so by luck.
 const edge_size = 3

@@ -1,7 +1,7 @@
 // Says how well pieces of two runs fit. A score is the logarithm of how much likelier the lengths
 // are if the pipe is the same than if they agree by chance, so scores add up along a line.
-import ./alignment { Match }
-import ./tally { Metres, Tally }
+import ../../alignment { Match }
+import ../../tally { Metres, Tally }
 
 const missed_weld_cost = 2.0
 const near_miss_cost = 1.0

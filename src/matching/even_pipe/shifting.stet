@@ -20,29 +20,29 @@ fn Run.may_be_slip(self, landmark: Landmark) -> Bool {
   landmark.length is some(length) and (length - usual).abs() <= max_sudden_slip * usual
 }
 
-data Verdict { is_taken: Bool, is_guess: Bool }
+data Ruling { is_taken: Bool, is_guess: Bool }
 
-// A landmark's rival is that the pipe goes on in line with a match that bounds the room.
-fn Runs.verdict(self, sighting: Sighting, room: Room) -> Verdict {
+// The other choice is that the pipe goes on in line with a match that bounds the room.
+fn Runs.ruling(self, sighting: Sighting, room: Room) -> Ruling {
   bounds = [1, -1].filter_map(way => @bound(room, way))
   if bounds.any(bound => @is_within_slip(sighting.pair, bound)) {
-    return Verdict { is_taken: true, is_guess: false }
+    return Ruling { is_taken: true, is_guess: false }
   }
 
   is_contradicted = bounds.any(bound => @sides_in_line(bound, room) == 2)
   fits_far_side = @sides_in_line(sighting.pair, room) > 0
   if sighting.weight() >= 1.0 {
     is_guess = is_contradicted and not fits_far_side and sighting.weight() < 2.0
-    return Verdict { is_taken: true, is_guess }
+    return Ruling { is_taken: true, is_guess }
   }
 
-  if is_contradicted { return Verdict { is_taken: false, is_guess: false } }
+  if is_contradicted { return Ruling { is_taken: false, is_guess: false } }
   may_keep_length = [1, -1].any(way => {
     @bound(room, way) is some(from)
       and (@is_sudden_slip(from, way, room) or @past_repair(from, way, room) is not none)
   })
 
-  Verdict {
+  Ruling {
     is_taken: fits_far_side or not may_keep_length,
     is_guess: may_keep_length or not fits_far_side,
   }

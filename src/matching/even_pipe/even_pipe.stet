@@ -2,10 +2,10 @@
 // scatter and slip. None of those says anything about where two runs line up.
 part mixed_joints
 
-import ./alignment { Match, Odometry }
+import ../../alignment { Match, Odometry }
 import ./faint_pattern { Lengths }
-import ./scoring { Pattern, median }
-import ./tally { Metres, Tally }
+import ../pattern/scoring { Pattern, median }
+import ../../tally { Metres, Tally }
 
 // Sections are judged a block at a time, by the block and this many on each side of it.
 const block = 10
