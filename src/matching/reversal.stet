@@ -1,0 +1,43 @@
+// Notices that one tool went through the line the other way.
+import ../alignment { Odometry }
+import ../tally { Metres, Tally, Weld }
+import ./even_pipe/even_pipe
+import ./pattern/scoring { Pattern }
+import ./pattern/search { Found, convincing_score, distinctive_mean_gain }
+
+// With fewer matches, a run may fit better the wrong way round by chance.
+const min_clear_matches = 10
+
+// This is more than a few valves and odd sections that match themselves would give.
+const certain_score = 200.0
+
+// If one run went the other way, a valve or an odd section still matches itself, and whatever fits
+// by chance on one side of it fits again on the other. So that way is tried too, by lengths alone.
+pub fn fits_better_reversed(
+  older: Tally,
+  newer: Tally,
+  forward: Found,
+  odometry: Odometry,
+) -> Bool {
+  if is_clear(forward, older, newer) and forward.evidence >= certain_score { return false }
+  welds = newer.welds.reversed().map(weld => Weld { ..weld, distance: -weld.distance })
+  reversed = Tally { welds, valves: [], defects: [] }
+  backward = search.find_assuming(
+    :unknown,
+    Pattern(older.welds.map(weld => Metres(weld.distance)), []),
+    Pattern.of_run(reversed),
+    odometry,
+  )
+
+  // Slip and missed welds can make even pipe fit better either way.
+  is_clear(backward, older, newer)
+    and backward.evidence >= forward.evidence + convincing_score
+    and even_pipe.lines(older, reversed, backward.matches, odometry) is none
+}
+
+// Whether the matches cover over half of the shorter run, and have a pattern all along.
+fn is_clear(found: Found, older: Tally, newer: Tally) -> Bool {
+  found.matches.size >= min_clear_matches
+    and found.matches.size * 2 > min(older.welds.size, newer.welds.size)
+    and found.evidence >= max(distinctive_mean_gain * F64(found.matches.size), convincing_score)
+}
