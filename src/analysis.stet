@@ -1,11 +1,12 @@
 // Aligns two tallies and compares their defects.
-import ./alignment { Alignment, Match, Odometry, Span }
+import ./alignment { Alignment, Odometry, Span }
 import ./comparison { Reach, Results }
 import ./digs
 import ./forecast { Outlook }
 import ./hand_pairs
-import ./tally { Tally }
 import ./matching
+import ./matching/verdict
+import ./tally { Tally }
 
 pub data Settings {
   odometry: Odometry = Odometry {},
@@ -19,8 +20,7 @@ pub type Analysis {
   pub readonly older: Tally,
   pub readonly newer: Tally,
   pub readonly alignment: Alignment,
-  // false if the lengths could have agreed by chance, even in part
-  pub readonly is_convincing: Bool,
+  pub readonly needs_warning: Bool,
   pub readonly results: Results,
   // none unless the settings have an outlook
   pub readonly to_dig: List<digs.Row>?,
@@ -105,10 +105,11 @@ pub fn analyze(take older: Tally, take newer: Tally, settings: Settings) -> Anal
 
   by_hand = hand_pairs.partners(settings.pairs, older.defects, newer.defects)
   found = matching.find(older, newer, settings.odometry)
-
-  // Any two lines have a few sections in common, so a weak alignment has to cover half of a run.
-  covers_half = found.matches.size * 2 > min(older.welds.size, newer.welds.size)
-  if not found.is_convincing and not covers_half { fail NoAlignment {} }
+  needs_warning = match verdict.decide(found, older, newer) {
+    :accept => false
+    :warn => true
+    :refuse => fail NoAlignment {}
+  }
 
   aligned = Alignment(older.welds, newer.welds, found.matches, settings.odometry, settings.repairs)
   hand_pairs.refuse_replaced(by_hand, older.defects, newer.defects, aligned, settings.repairs)
@@ -122,17 +123,5 @@ pub fn analyze(take older: Tally, take newer: Tally, settings: Settings) -> Anal
     digs.list(pits, older, newer, aligned)
   })
 
-  // Two lines may have valves in the same places, and then the pipe between passes for replaced.
-  matches_most = found.matches.size * 2 > shared_welds(older, newer, found.matches)
-  is_convincing = found.is_convincing and matches_most and not found.has_guess
-  Analysis { older, newer, alignment: aligned, is_convincing, results, to_dig }
-}
-
-// How many welds lie in the pipe that both runs went through, by the run that has fewer there.
-fn shared_welds(older: Tally, newer: Tally, matches: [Match]) -> Int {
-  first = matches.first() else return 0
-  last = matches[matches.size - 1]
-  min(first.older, first.newer)
-    + min(last.older - first.older, last.newer - first.newer)
-    + min(older.welds.size - last.older, newer.welds.size - last.newer)
+  Analysis { older, newer, alignment: aligned, needs_warning, results, to_dig }
 }

@@ -134,7 +134,7 @@ fn run(options: Options) {
   }
 
   outcome = analyze_files(options)
-  if not outcome.is_convincing {
+  if outcome.needs_warning {
     io.print_error(
       "pipealign: warning: the sections are too few or too alike to confirm the alignment, "
         + "or that the runs are of one line"

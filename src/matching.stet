@@ -2,35 +2,33 @@
 import ./alignment { Match, Odometry }
 import ./matching/edges/edges
 import ./matching/even_pipe/even_pipe
-import ./matching/even_pipe/settling { Outcome }
+import ./matching/even_pipe/settling
 import ./matching/pattern/scoring { Pattern }
-import ./matching/pattern/search { Found }
+import ./matching/pattern/search
 import ./matching/reversal
+import ./matching/verdict { Proposal }
 import ./tally { Tally }
 
-// `is_convincing` is false if the matches could be chance, or rest on the odometers alone.
-pub fn find(older: Tally, newer: Tally, odometry: Odometry) -> Outcome {
-  found = propose(older, newer, odometry)
-  matches = edges.mended(older.welds, newer.welds, found.matches, odometry)
-  Outcome { ..found, matches: edges.trimmed(older.welds, newer.welds, matches, odometry) }
+pub fn find(older: Tally, newer: Tally, odometry: Odometry) -> Proposal {
+  rough = propose(older, newer, odometry)
+  matches = edges.mended(older.welds, newer.welds, rough.matches, odometry)
+  Proposal { ..rough, matches: edges.trimmed(older.welds, newer.welds, matches, odometry) }
 }
 
-fn propose(older: Tally, newer: Tally, odometry: Odometry) -> Outcome {
-  forward = search.find(Pattern.of_run(older), Pattern.of_run(newer), odometry)
-  if reversal.fits_better_reversed(older, newer, forward, odometry) {
-    return Outcome { matches: [], is_convincing: false }
+fn propose(older: Tally, newer: Tally, odometry: Odometry) -> Proposal {
+  fit = search.find(Pattern.of_run(older), Pattern.of_run(newer), odometry)
+  if reversal.fits_better_reversed(older, newer, fit, odometry) {
+    return Proposal { matches: [], basis: :reversed }
   }
 
-  found = outcome(forward)
-
   // In even pipe the search takes missed welds and scatter for a pattern, so that's done again.
-  trusted: [Match] = if found.is_convincing { found.matches } else { [] }
-  (older_line, newer_line) = even_pipe.lines(older, newer, trusted, odometry) else return found
-  settling.settle(older_line, newer_line, odometry, trusted, () => {
-    outcome(search.find(older_line.pattern(), newer_line.pattern(), odometry))
-  })
-}
+  trusted: [Match] = if fit.is_beyond_chance() { fit.matches } else { [] }
+  (older_line, newer_line) = even_pipe.lines(older, newer, trusted, odometry) else return Proposal {
+    matches: fit.matches,
+    basis: if fit.is_beyond_chance() { :sound } else { :chance },
+  }
 
-fn outcome(found: Found) -> Outcome {
-  Outcome { matches: found.matches, is_convincing: found.is_convincing }
+  settling.settle(older_line, newer_line, odometry, trusted, () => {
+    search.find(older_line.pattern(), newer_line.pattern(), odometry)
+  })
 }

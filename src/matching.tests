@@ -1,5 +1,6 @@
 // Lines that are written out by hand: first with a pattern, then even, and then even with repairs.
 // The folder simulated has the lines that are drawn at random.
+import ./matching/verdict { Basis }
 import ./samples { tally_of }
 import ./tally { Metres }
 
@@ -9,7 +10,7 @@ fn even_line(welds: Size, first: F64 = 0.0) -> List<F64> {
   List.filled_by(welds, at => first + 12.0 * F64(at))
 }
 
-fn shown(found: Outcome) -> Text { found.matches.map(m => "{m.older}={m.newer}").join(" ") }
+fn shown(found: Proposal) -> Text { found.matches.map(m => "{m.older}={m.newer}").join(" ") }
 
 fn matched(older: [F64], newer: [F64]) -> Text {
   shown(find(tally_of(older), tally_of(newer), Odometry {}))
@@ -22,7 +23,7 @@ test "matches every weld despite slip and an offset" {
   offset = each(-500.0, 0.0, 12.1)
   found = find(tally_of(line), tally_of(line.map(at => offset + at * scale)), Odometry {})
   expect shown(found) == "0=0 1=1 2=2 3=3 4=4 5=5 6=6 7=7 8=8 9=9 10=10"
-  expect found.is_convincing
+  expect found.basis == :sound
 }
 
 test "steps over welds that either run missed" {
@@ -54,7 +55,7 @@ test "a missed weld isn't preferred to matching it" {
 test "sections of one length are followed, but aren't convincing" {
   found = find(tally_of(even_line(5)), tally_of(even_line(4, first: 12.3)), Odometry {})
   expect shown(found) == "1=0 2=1 3=2 4=3"
-  expect not found.is_convincing
+  expect found.basis == :chance
 }
 
 test "a valve settles sections of one length" {
@@ -63,7 +64,7 @@ test "a valve settles sections of one length" {
 }
 
 // Expects each weld that both runs saw to be matched with the one that's `offset` further on.
-fn expect_offset(older: Tally, newer: Tally, offset: Metres) -> Outcome {
+fn expect_offset(older: Tally, newer: Tally, offset: Metres) -> Proposal {
   found = find(older, newer, Odometry {})
   in_newer = Set.of(newer.welds.map(weld => weld.distance - offset))
   in_both = older.welds.map(weld => Metres(weld.distance)).filter(at => in_newer.has(at))
@@ -81,29 +82,29 @@ test "no two missed welds shift even pipe, even beside its one odd section" {
 
 test "rows of missed welds don't shift even pipe" {
   older = tally_of(without(even_line(60), 10, 18))
-  expect not expect_offset(older, tally_of(without(even_line(60), 40, 48)), 0).is_convincing
+  expect expect_offset(older, tally_of(without(even_line(60), 40, 48)), 0).basis == :chance
 }
 
 test "the odometers decide even pipe, however the runs overlap" {
   newer = tally_of(even_line(40, first: 121.0))
-  expect not expect_offset(tally_of(even_line(40)), newer, 1).is_convincing
+  expect expect_offset(tally_of(even_line(40)), newer, 1).basis == :chance
 }
 
 test "a valve decides even pipe, however little the runs overlap" {
   older = tally_of(even_line(400), [4686.0])
-  expect expect_offset(older, tally_of(even_line(400), [126.0]), -4560).is_convincing
+  expect expect_offset(older, tally_of(even_line(400), [126.0]), -4560).basis == :sound
 }
 
 test "an odd section decides even pipe" {
   welds = even_line(20) + even_line(20, first: 228.0 + each(3.0, 11.7, 18.0))
   newer = tally_of(welds[3..].map(at => at + 100.0))
-  expect expect_offset(tally_of(welds), newer, 100).is_convincing
+  expect expect_offset(tally_of(welds), newer, 100).basis == :sound
 }
 
 test "a valve is placed among missed welds, and on either side of a weld" {
   older = tally_of(without(even_line(30), 11, 12), [each(119.98, 120.02)])
   newer = tally_of(without(even_line(30, first: 60.0), 10, 11), [180.0])
-  expect expect_offset(older, newer, 60).is_convincing
+  expect expect_offset(older, newer, 60).basis == :sound
 }
 
 test "valves that only one run saw don't shift even pipe" {
@@ -123,7 +124,7 @@ fn slipped(first: F64) -> List<F64> {
 test "spells of slip aren't odd sections" {
   found = find(tally_of(slipped(120.0)), tally_of(slipped(360.0)), Odometry {})
   expect found.matches.size == 60 and found.matches.all(pair => pair.older == pair.newer)
-  expect not found.is_convincing
+  expect found.basis == :chance
 }
 
 test "a pattern, or a change of pipe, settles the even pipe beside it" {
@@ -136,7 +137,7 @@ test "a pattern, or a change of pipe, settles the even pipe beside it" {
 
   older = tally_of(without(without(welds, 30, 31), 10, 11))
   newer = tally_of(without(without(welds, 33, 34), 13, 14).map(at => at + 48.0))
-  expect expect_offset(older, newer, 48).is_convincing
+  expect expect_offset(older, newer, 48).basis == :sound
 }
 
 test "even pipe of wildly different lengths is aligned within any tolerance" {
@@ -176,13 +177,13 @@ test "two valves show that whole sections were let into even pipe" {
 
 test "a lone valve doesn't vouch for pipe beyond a repair that may have changed the length" {
   older = tally_of(even_line(30), [18.0])
-  (rest, is_convincing) = each(
-    (even_line(14, first: 192.0), true),   // The runs end together.
-    (even_line(14, first: 216.0), false),  // Two whole sections were let in.
-    (even_line(20, first: 196.0), false),
+  (rest, basis) = each(
+    (even_line(14, first: 192.0), Basis.sound),   // The runs end together.
+    (even_line(14, first: 216.0), Basis.chance),  // Two whole sections were let in.
+    (even_line(20, first: 196.0), Basis.chance),
   )
   newer = tally_of(even_line(15) + [171.0, 176.0] + rest, [18.0])
-  expect find(older, newer, Odometry {}).is_convincing == is_convincing
+  expect find(older, newer, Odometry {}).basis == basis
 }
 
 test "new even pipe isn't matched because one of its end pieces is nearly whole" {

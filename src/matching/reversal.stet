@@ -3,7 +3,8 @@ import ../alignment { Odometry }
 import ../tally { Metres, Tally, Weld }
 import ./even_pipe/even_pipe
 import ./pattern/scoring { Pattern }
-import ./pattern/search { Found, convincing_score, distinctive_mean_gain }
+import ./pattern/search { Fit, convincing_score, distinctive_mean_gain }
+import ./verdict
 
 // With fewer matches, a run may fit better the wrong way round by chance.
 const min_clear_matches = 10
@@ -13,12 +14,7 @@ const certain_score = 200.0
 
 // If one run went the other way, a valve or an odd section still matches itself, and whatever fits
 // by chance on one side of it fits again on the other. So that way is tried too, by lengths alone.
-pub fn fits_better_reversed(
-  older: Tally,
-  newer: Tally,
-  forward: Found,
-  odometry: Odometry,
-) -> Bool {
+pub fn fits_better_reversed(older: Tally, newer: Tally, forward: Fit, odometry: Odometry) -> Bool {
   if is_clear(forward, older, newer) and forward.evidence >= certain_score { return false }
   welds = newer.welds.reversed().map(weld => Weld { ..weld, distance: -weld.distance })
   reversed = Tally { welds, valves: [], defects: [] }
@@ -36,8 +32,8 @@ pub fn fits_better_reversed(
 }
 
 // Whether the matches cover over half of the shorter run, and have a pattern all along.
-fn is_clear(found: Found, older: Tally, newer: Tally) -> Bool {
-  found.matches.size >= min_clear_matches
-    and found.matches.size * 2 > min(older.welds.size, newer.welds.size)
-    and found.evidence >= max(distinctive_mean_gain * F64(found.matches.size), convincing_score)
+fn is_clear(fit: Fit, older: Tally, newer: Tally) -> Bool {
+  fit.matches.size >= min_clear_matches
+    and verdict.covers_half(fit.matches, older, newer)
+    and fit.evidence >= max(distinctive_mean_gain * F64(fit.matches.size), convincing_score)
 }

@@ -25,7 +25,7 @@ pub fn expect_weld_for_weld(outcome: Analysis) {
 // Expects no wrong match, and at least 99 in 100 of the welds that both runs saw.
 pub fn expect_true_alignment(older: Tally, newer: Tally) {
   found = matching.find(older, newer, Odometry {})
-  expect found.is_convincing
+  expect found.basis == :sound
   for pair in found.matches {
     expect older.welds[pair.older].id == newer.welds[pair.newer].id
   }

@@ -7,7 +7,8 @@ import ./checks { compared }
 import ./surveys { Plan, SectionNumber, simulate_runs }
 
 fn passes_for_one_line(older: Tally, newer: Tally) -> Bool {
-  compared(older, newer).is_convincing catch NoAlignment(_) { false }
+  outcome = compared(older, newer) catch NoAlignment(_) { return false }
+  not outcome.needs_warning
 }
 
 test "different pipelines aren't aligned" {
@@ -22,11 +23,11 @@ test "different pipelines aren't aligned" {
 test "different pipelines aren't convincing" {
   plan = Plan { sections: each(30, 300, 1500) }
   seed = each(0..3)
-  expect not matching.find(
+  expect matching.find(
     simulate_runs(plan, seed).0,
     simulate_runs(plan, seed + 100).1,
     Odometry {},
-  ).is_convincing
+  ).basis == :chance
 }
 
 test "valves at both ends don't make two pipelines one" {

@@ -54,7 +54,7 @@ test "unchanged even pipe is matched weld for weld, whichever welds are missed" 
     return
   }
 
-  expect outcome.is_convincing == (landmark is not :neither)
+  expect outcome.needs_warning == (landmark is :neither)
 }
 
 fn length_of(run: Tally, first_weld: Str) -> Metres {
@@ -77,7 +77,7 @@ pub fn slips_in(older: Size, newer: Size, metres: F64) -> List<SuddenSlip> {
 test "two sudden slips aren't one odd section" {
   outcome = analyzed(Plan { ..even_with_valves(), slips: slips_in(40, 15, -1.0) }, seed: each(0..3))
   expect_weld_for_weld(outcome)
-  expect outcome.is_convincing
+  expect not outcome.needs_warning
 }
 
 test "pipe between two large slips isn't taken for a repair" {
@@ -101,5 +101,5 @@ test "two sudden slips don't settle a line that has no landmark" {
 
   outcome = analyzed(plan, seed: 0)
   expect_weld_for_weld(outcome)
-  expect not outcome.is_convincing
+  expect outcome.needs_warning
 }

@@ -34,7 +34,7 @@ test "a landmark settles even pipe beyond a change of length" {
 
   outcome = analyzed(plan, seed: each(0..4))
   expect_weld_for_weld(outcome)
-  expect outcome.is_convincing
+  expect not outcome.needs_warning
 }
 
 test "missing different ends of a short section doesn't shift the pipe beyond a repair" {
@@ -48,15 +48,15 @@ test "missing different ends of a short section doesn't shift the pipe beyond a 
 
   outcome = analyzed(plan, seed: each(0..3))
   expect_weld_for_weld(outcome)
-  expect outcome.is_convincing
+  expect not outcome.needs_warning
 }
 
 test "even pipe that's guessed beyond a change of length gets the warning" {
   repairs: List<Repair> = [Repair { at: 60, removed: 2, extra: 17.0 }]
   plan = Plan { ..even_with_valves(), valves: [10, 30, 50], repairs }
   expect_weld_for_weld(analyzed(plan, seed: 0))
-  expect not analyzed(plan, seed: 0).is_convincing
-  expect analyzed(Plan { ..plan, valves: [10, 30, 50, 90] }, seed: 0).is_convincing
+  expect analyzed(plan, seed: 0).needs_warning
+  expect not analyzed(Plan { ..plan, valves: [10, 30, 50, 90] }, seed: 0).needs_warning
 }
 
 test "even pipe is aligned to both its ends, however a repair that changes its length is cut" {
@@ -109,7 +109,7 @@ test "no slips, missed welds or repair shift even pipe without a warning" (
   }
 
   outcome = analyzed(plan, Int(seed))
-  expect shifted_welds(outcome) == 0 or not outcome.is_convincing
+  expect shifted_welds(outcome) == 0 or outcome.needs_warning
 }
 
 type ExtraSections = Int where -2 <= it <= 2
@@ -137,9 +137,9 @@ test "no repairs shift even pipe without a warning, whatever they do to its leng
   }
 
   outcome = analyzed(plan, Int(seed))
-  expect shifted_welds(outcome) == 0 or not outcome.is_convincing
+  expect shifted_welds(outcome) == 0 or outcome.needs_warning
   if first_extra == 0 and second_extra == 0 {
     expect_weld_for_weld(outcome)
-    expect outcome.is_convincing == (has_valves_before or has_valves_after)
+    expect outcome.needs_warning == (not has_valves_before and not has_valves_after)
   }
 }

@@ -10,7 +10,7 @@ fn warnings_on(lines: Size, sections: Size, spread: F64, jitter: F64) -> Int {
   var warnings = 0
   for seed in 0..lines {
     outcome = analyzed(plan, seed)
-    if outcome.is_convincing { expect shifted_welds(outcome) == 0 } else { warnings += 1 }
+    if outcome.needs_warning { warnings += 1 } else { expect shifted_welds(outcome) == 0 }
   }
 
   warnings

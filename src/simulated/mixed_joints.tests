@@ -19,7 +19,7 @@ test "a mix of joints is a pattern, whatever the odometers say" {
   plan = Plan { ..mixed(100, each(6.0, 18.0, 24.0), each(0.3, 0.5, 0.7)), missed: 0.02 }
   outcome = analyzed(plan, seed: each(0..6))
   expect_weld_for_weld(outcome)
-  expect outcome.is_convincing
+  expect not outcome.needs_warning
 }
 
 test "even pipe isn't taken for a mix, though its missed welds would line up" {
@@ -31,5 +31,5 @@ test "even pipe isn't taken for a mix, though its missed welds would line up" {
   plan = Plan { sections: 60, spread: 0.0, short: 0.0, missed: 0.0, max_origin: 0.0, unseen }
   outcome = analyzed(plan, seed: 0)
   expect_weld_for_weld(outcome)
-  expect not outcome.is_convincing
+  expect outcome.needs_warning
 }

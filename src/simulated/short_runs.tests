@@ -32,5 +32,5 @@ test "a short run is found on a long line, whichever weld is missed" {
   (older, newer) = each((long, short), (short, long))
   outcome = compared(older, newer)
   expect_weld_for_weld(outcome)
-  expect outcome.is_convincing
+  expect not outcome.needs_warning
 }

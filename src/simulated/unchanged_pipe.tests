@@ -68,7 +68,7 @@ test "missed welds don't shift pipe that has a pattern" (seed: u16, missed_perce
   set_time_limit(120s)
   outcome = analyzed(Plan { sections: 60, missed: F64(missed_percent) / 100.0 }, Int(seed))
   expect shifted_welds(outcome) == 0
-  expect outcome.is_convincing
+  expect not outcome.needs_warning
 }
 
 test "aligns with a rough odometer, many missed welds or a faint pattern" {

@@ -3,13 +3,12 @@
 part anchoring, cut_ends, shifting, walking
 
 import ../../alignment { Match, Odometry }
+import ../pattern/search { Fit }
+import ../verdict { Basis, Proposal }
 import ./even_pipe { Line }
 
 // With fewer matches in patterned pipe, the pattern may be chance.
 const min_pattern = 10
-
-// `has_guess` says that part of the alignment may be sections out, however sure the rest is.
-pub data Outcome { matches: List<Match>, is_convincing: Bool, has_guess: Bool = false }
 
 // `trusted` are matches between the tallies, which are kept where the pipe has a pattern. `search`
 // matches the two Lines by their pattern. It's slow, and only called if something is left open.
@@ -18,8 +17,8 @@ pub fn settle(
   newer: Line,
   odometry: Odometry,
   trusted: [Match],
-  search: fn() -> Outcome,
-) -> Outcome {
+  search: fn() -> Fit,
+) -> Proposal {
   runs = Runs(older, newer, odometry)
   older_welds = older.seen_welds()
   newer_welds = newer.seen_welds()
@@ -32,7 +31,7 @@ pub fn settle(
   // Missed welds in even pipe can lead the first search past a short stretch with a pattern.
   if not has_pattern and older.has_patterned_pipe() and newer.has_patterned_pipe() {
     found = search()
-    if found.is_convincing { anchors = runs.in_patterned_pipe(found.matches) }
+    if found.is_beyond_chance() { anchors = runs.in_patterned_pipe(found.matches) }
   }
 
   var draft = if anchors.is_empty() { runs.anchor() } else { Draft { pairs: anchors } }
@@ -42,13 +41,18 @@ pub fn settle(
   }
 
   pairs = runs.without_new_pipe(draft.pairs)
-  Outcome {
+  Proposal {
     matches: pairs.filter_map(pair => {
       Match { older: try older.welds[pair.older].seen, newer: try newer.welds[pair.newer].seen }
     }),
-    is_convincing: has_pattern or runs.evidence(pairs) > 0.0,
-    has_guess: draft.has_guess,
+    basis: basis_of(has_pattern or runs.evidence(pairs) > 0.0, draft.has_guess),
   }
+}
+
+table basis_of(is_beyond_chance: Bool, has_guess: Bool) -> Basis {
+  true  | false => :sound
+  true  | true  => :partly_guessed
+  false | _     => :chance
 }
 
 // A weld of each Line. The bounds of a Room may lie one beyond the ends.

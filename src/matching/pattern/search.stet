@@ -30,28 +30,32 @@ pub const convincing_score = 5.0
 const distinctive_gain = 3.0
 pub const distinctive_mean_gain = 0.5
 
-pub data Found {
+// The best alignment that the search found, and how well it fits.
+pub data Fit {
   matches: List<Match>,
-  has_pattern: Bool,    // something besides the odometers speaks for these matches
-  is_convincing: Bool,  // and it's too much to be chance
-  evidence: F64 = 0.0,  // their score, without the steps' bonus
+  has_pattern: Bool,  // something besides the odometers speaks for these matches
+  evidence: F64,      // their score, without the steps' bonus
+  extent: Extent,     // what the search assumed
 }
 
-pub fn find(older: Pattern, newer: Pattern, odometry: Odometry) -> Found {
+// A fit that was made to reach both ends of the runs shows nothing, however well it scores.
+pub fn Fit.is_beyond_chance(self) -> Bool { @extent is :unknown and @evidence >= convincing_score }
+
+pub fn find(older: Pattern, newer: Pattern, odometry: Odometry) -> Fit {
   found = find_assuming(:unknown, older, newer, odometry)
   shorter = min(older.welds.size, newer.welds.size)
-  if found.is_convincing or found.matches.size * 10 >= shorter * 9 { return found }
+  if found.is_beyond_chance() or found.matches.size * 10 >= shorter * 9 { return found }
 
   // Without a pattern, nothing pays for a gap, and the alignment stops at the first repair. Most
   // runs go from the same launcher to the same receiver, so that's the next best thing to go by.
   whole = find_assuming(:same, older, newer, odometry)
   overrules_pattern = found.has_pattern and not Set.of(whole.matches).has_all(Set.of(found.matches))
   if overrules_pattern or whole.matches.size <= found.matches.size { return found }
-  Found { ..whole, is_convincing: false }
+  whole
 }
 
-pub fn find_assuming(extent: Extent, older: Pattern, newer: Pattern, odometry: Odometry) -> Found {
-  var best = Found { matches: [], has_pattern: false, is_convincing: false }
+pub fn find_assuming(extent: Extent, older: Pattern, newer: Pattern, odometry: Odometry) -> Fit {
+  var best = Fit { matches: [], has_pattern: false, evidence: 0.0, extent }
   var best_score = -F64.infinity()
   if older.welds.size < 2 or newer.welds.size < 2 { return best }
 
@@ -71,12 +75,11 @@ pub fn find_assuming(extent: Extent, older: Pattern, newer: Pattern, odometry: O
     (last_step, score) = search.best_ending else continue
     if score > best_score {
       steps = search.steps_up_to(last_step)
-      evidence = score - step_bonus * F64(steps.size)
-      best = Found {
+      best = Fit {
         matches: matches_of(search.without_adrift(steps)),
         has_pattern: has_pattern(steps),
-        is_convincing: evidence >= convincing_score,
-        evidence,
+        evidence: score - step_bonus * F64(steps.size),
+        extent,
       }
 
       best_score = score
