@@ -3,7 +3,7 @@ import ../alignment { Odometry }
 import ../tally { Metres, Tally, Weld }
 import ./even_pipe/even_pipe
 import ./pattern/scoring { Pattern }
-import ./pattern/search { Fit, convincing_score, distinctive_mean_gain }
+import ./pattern/search { Fit, beyond_chance_score, distinctive_mean_gain }
 import ./verdict
 
 // With fewer matches, a run may fit better the wrong way round by chance.
@@ -27,7 +27,7 @@ pub fn fits_better_reversed(older: Tally, newer: Tally, forward: Fit, odometry: 
 
   // Slip and missed welds can make even pipe fit better either way.
   is_clear(backward, older, newer)
-    and backward.evidence >= forward.evidence + convincing_score
+    and backward.evidence >= forward.evidence + beyond_chance_score
     and even_pipe.lines(older, reversed, backward.matches, odometry) is none
 }
 
@@ -35,5 +35,5 @@ pub fn fits_better_reversed(older: Tally, newer: Tally, forward: Fit, odometry: 
 fn is_clear(fit: Fit, older: Tally, newer: Tally) -> Bool {
   fit.matches.size >= min_clear_matches
     and verdict.covers_half(fit.matches, older, newer)
-    and fit.evidence >= max(distinctive_mean_gain * F64(fit.matches.size), convincing_score)
+    and fit.evidence >= max(distinctive_mean_gain * F64(fit.matches.size), beyond_chance_score)
 }

@@ -1,4 +1,4 @@
-// Finds a few places that two long runs plainly share, so that the search knows where to look
+// Finds a few places that two runs seem to share, so that the search knows where to look
 // after an offset or a reroute. They're only hints: a wrong one costs a little time.
 import ../../alignment { Match }
 import ./scoring { Pattern }
@@ -16,28 +16,66 @@ const short_run_probes = 40
 // Less than a tally's last digit, and more than a float's rounding.
 const tie = 0.0001
 
-// Returns them in the older run's order. `max_slip` is a share of a length.
-pub fn find(
+// A gap may end this many welds to either side of where it's expected to. Short runs can afford to
+// look further, up to `entry_budget` matches in all.
+const min_reach = 12
+const entry_budget = 100_000
+
+pub fn reach_for(older: Pattern) -> Int { max(min_reach, entry_budget / older.welds.size) }
+
+// The places, in the older run's order, and how the search is to use them.
+pub type Hints {
+  places: List<Match>,
+  at_once: Size,            // how many of the next places are tried
+  max_ahead: Size,          // how many older welds ahead they may be
+  pub readonly reach: Int,  // how many welds to either side of each are tried
+}
+
+// Takes the number of an older weld.
+pub fn Hints.to_try_at(self, row: Size) -> [Match] {
+  next = @places[@places.partition_point(place => place.older < row)..].first_items(@at_once)
+  next[..next.partition_point(place => place.older - row <= @max_ahead)]
+}
+
+// `max_slip` is a share of a length.
+pub fn find(older: Pattern, newer: Pattern, max_slip: F64, budget: Budget = Budget {}) -> Hints {
+  // Most of a short run's places may be wrong, so each that's near enough is tried, but narrowly.
+  if min(older.welds.size, newer.welds.size) <= max_short_run {
+    places = probed(older, newer, (short, long) => overlapping_probes(short, long, max_slip))
+    return Hints { places, at_once: places.size, max_ahead: newer.welds.size, reach: min_reach }
+  }
+
+  places = probed(older, newer, (short, long) => refined_probes(short, long, max_slip, budget))
+  Hints { places, at_once: 1, max_ahead: older.welds.size, reach: reach_for(older) }
+}
+
+// Probes come from the shorter run, which may cover only a small part of the other. `probes` takes
+// the shorter run's welds and then the longer one's, and returns their numbers in that order too.
+fn probed(
   older: Pattern,
   newer: Pattern,
-  max_slip: F64,
-  budget: Budget = Budget {},
+  probes: fn([F64], [F64]) -> List<(Size, Size)>,
 ) -> List<Match> {
-  // Probes come from the shorter run, which may cover only a small part of the other.
   if older.welds.size <= newer.welds.size {
-    shared_places(older.welds, newer.welds, max_slip, budget)
-      .map(((from, at)) => Match { older: from, newer: at })
+    probes(older.welds, newer.welds).map(((from, at)) => Match { older: from, newer: at })
   } else {
-    shared_places(newer.welds, older.welds, max_slip, budget)
+    probes(newer.welds, older.welds)
       .map(((from, at)) => Match { older: at, newer: from })
-      .sorted_by(hint => hint.older)
+      .sorted_by(place => place.older)
   }
+}
+
+// A missed weld spoils each probe that it's in, which may leave a short run with no two to confirm
+// each other. So its probes overlap, are small enough to fit on one side of any weld, and all
+// count.
+fn overlapping_probes(short: [F64], long: [F64], max_slip: F64) -> List<(Size, Size)> {
+  sections = (short.size / 2 - 1).clamp(1, window)
+  best_fits(short, long, max_slip, sections, stride: short.size.ceil_div(short_run_probes))
 }
 
 // Few probes may step over the pipe beside a reroute. So each part between two that fit is probed
 // again, which is cheap since it's only compared with the same part of the other run.
-fn shared_places(short: [F64], long: [F64], max_slip: F64, budget: Budget) -> List<(Size, Size)> {
-  if is_short(short.size) { return overlapping_probes(short, long, max_slip) }
+fn refined_probes(short: [F64], long: [F64], max_slip: F64, budget: Budget) -> List<(Size, Size)> {
   coarse = confirmed_probes(short, long, max_slip, budget)
   if coarse.is_empty() or budget.stride(short.size, long.size) == window { return coarse }
   var places = Set.of(coarse)
@@ -54,25 +92,6 @@ fn shared_places(short: [F64], long: [F64], max_slip: F64, budget: Budget) -> Li
   places.keys().sorted()
 }
 
-pub fn is_short(welds: Size) -> Bool { welds <= max_short_run }
-
-// A missed weld spoils each probe that it's in, which may leave a short run with no two to confirm
-// each other. So its probes overlap, are small enough to fit on one side of any weld, and all
-// count.
-fn overlapping_probes(short: [F64], long: [F64], max_slip: F64) -> List<(Size, Size)> {
-  sections = (short.size / 2 - 1).clamp(1, window)
-  var fits = List<(Size, Size)>(), from = 0
-  while from + sections < short.size {
-    if best_fit(short[from..from + sections + 1], long, max_slip) is some(at) {
-      fits.push((from, at))
-    }
-
-    from += short.size.ceil_div(short_run_probes)
-  }
-
-  fits
-}
-
 // The sections from one probe to the next, given the number of welds in each run.
 fn Budget.stride(self, short: Size, long: Size) -> Int {
   max(window, short / max(@min_probes, @comparisons / long))
@@ -86,17 +105,8 @@ fn confirmed_probes(
   max_slip: F64,
   budget: Budget,
 ) -> List<(Size, Size)> {
-  var fits = List<(Size, Size)>(), from = 0
-  if min(short.size, long.size) <= window { return fits }
-  stride = budget.stride(short.size, long.size)
-  while from + window < short.size {
-    if best_fit(short[from..from + window + 1], long, max_slip) is some(at) {
-      fits.push((from, at))
-    }
-
-    from += stride
-  }
-
+  if min(short.size, long.size) <= window { return [] }
+  fits = best_fits(short, long, max_slip, window, budget.stride(short.size, long.size))
   var confirmed = List<(Size, Size)>()
   for at, fit in fits {
     for earlier in fits[..at].last_items(4) {
@@ -109,6 +119,27 @@ fn confirmed_probes(
   }
 
   Set.of(confirmed).keys().sorted()
+}
+
+// Cuts a probe of so many `sections` from the short run at every `stride`, and returns where each
+// starts and where it fits best in the long one.
+fn best_fits(
+  short: [F64],
+  long: [F64],
+  max_slip: F64,
+  sections: Size,
+  stride: Int,
+) -> List<(Size, Size)> {
+  var fits = List<(Size, Size)>(), from = 0
+  while from + sections < short.size {
+    if best_fit(short[from..from + sections + 1], long, max_slip) is some(at) {
+      fits.push((from, at))
+    }
+
+    from += stride
+  }
+
+  fits
 }
 
 // The weld from which the sections are most like the probe's, once they're scaled to its length.

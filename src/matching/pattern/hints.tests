@@ -12,7 +12,7 @@ fn expect_hints(seed: Int, place: Place) {
     min_probes: 20,
   })
 
-  true_ones = found.filter(pair => older.welds[pair.older].id == newer.welds[pair.newer].id)
+  true_ones = found.places.filter(pair => older.welds[pair.older].id == newer.welds[pair.newer].id)
   for (start, end) in [(0, first), (first + 3, first + 63), (first + 66, 1990)] {
     expect true_ones.any(pair => start <= pair.older < end)
   }

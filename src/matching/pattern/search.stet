@@ -1,7 +1,7 @@
 // Finds which welds of two runs are the same, by dynamic programming over the older run's welds.
 // An alignment is a chain of steps over pipe whose lengths agree, with gaps where they don't.
 import ../../alignment { Match, Odometry }
-import ./hints
+import ./hints { Hints }
 import ./scoring { Extent, Pattern, Scale, Scorer }
 
 // A tool's precision isn't known, so the search tries each of these and keeps the best score. For
@@ -17,13 +17,8 @@ const step_bonus = 0.2
 // A chain that falls this far behind the leader is dropped.
 const max_lag = 30.0
 
-// A gap may end this many welds to either side of where it's expected to. Short runs can afford to
-// look further, up to `entry_budget` matches in all.
-const min_reach = 12
-const entry_budget = 100_000
-
 // With this score, the lengths are some 150 times likelier to be the same pipe than chance.
-pub const convincing_score = 5.0
+pub const beyond_chance_score = 5.0
 
 // Steps have a pattern if one of them gains this much, as an odd length or a valve does, or if
 // they do well on average.
@@ -39,7 +34,9 @@ pub data Fit {
 }
 
 // A fit that was made to reach both ends of the runs shows nothing, however well it scores.
-pub fn Fit.is_beyond_chance(self) -> Bool { @extent is :unknown and @evidence >= convincing_score }
+pub fn Fit.is_beyond_chance(self) -> Bool {
+  @extent is :unknown and @evidence >= beyond_chance_score
+}
 
 pub fn find(older: Pattern, newer: Pattern, odometry: Odometry) -> Fit {
   found = find_assuming(:unknown, older, newer, odometry)
@@ -61,14 +58,14 @@ pub fn find_assuming(extent: Extent, older: Pattern, newer: Pattern, odometry: O
 
   // The odometers' fixed tolerance adds a little to the slip that a probe may show.
   max_slip = F64(odometry.max_slip) / 100.0 + 0.005
-  hinted = hints.find(older, newer, max_slip)
+  where_to_look = hints.find(older, newer, max_slip)
   for share in jitter_shares {
     var search = Search {
       scorer: Scorer(older, newer, share, extent),
       older,
       newer,
       odometry,
-      hinted,
+      hints: where_to_look,
     }
 
     for row in 0..older.welds.size { search.visit(row) }
@@ -100,7 +97,7 @@ type Search {
   older: read Pattern,
   newer: read Pattern,
   odometry: Odometry,
-  hinted: [Match],
+  hints: read Hints,
   steps: List<Step> = [],
   // The steps that end in each of the next rows, by their newer weld. A row is an older weld.
   arriving: List<Map<Size, Step>> = List.filled(max_step + 1, Map<Size, Step>()),
@@ -127,28 +124,13 @@ fn Search.visit(edit self, row: Size) {
 // the leading chain. They lie in line with that chain, or with a hint.
 fn Search.entries(self, row: Size) -> Map<Size, Chain> {
   var chains = Map<Size, Chain>()
-  reach = max(min_reach, entry_budget / @older.welds.size)
-  if @leader is some(at) {
-    @add_entries(edit chains, row, @in_line_with(@steps[at].to, row), reach)
-  } else {
-    @add_entries(edit chains, row, @in_line_with(Match { older: 0, newer: 0 }, row), reach)
-  }
-
-  hint_reach = if @has_short_run() { min_reach } else { reach }
-  for hint in @hints_for(row) {
-    @add_entries(edit chains, row, @in_line_with(hint, row), hint_reach)
+  known = if @leader is some(at) { @steps[at].to } else { Match { older: 0, newer: 0 } }
+  @add_entries(edit chains, row, @in_line_with(known, row), hints.reach_for(@older))
+  for hint in @hints.to_try_at(row) {
+    @add_entries(edit chains, row, @in_line_with(hint, row), @hints.reach)
   }
 
   chains
-}
-
-fn Search.has_short_run(self) -> Bool { hints.is_short(min(@older.welds.size, @newer.welds.size)) }
-
-// The next hint. Most of a short run's may be wrong, so there it's each that's near enough.
-fn Search.hints_for(self, row: Size) -> [Match] {
-  ahead = @hinted[@hinted.partition_point(hint => hint.older < row)..]
-  if not @has_short_run() { return ahead.first_items(1) }
-  ahead[..ahead.partition_point(hint => hint.older - row <= @newer.welds.size)]
 }
 
 // The newer weld that's as far from a match as the row's weld is.
