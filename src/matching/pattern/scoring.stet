@@ -1,7 +1,8 @@
 // Says how well pieces of two runs fit. A score is the logarithm of how much likelier the lengths
 // are if the pipe is the same than if they agree by chance, so scores add up along a line.
-import ../../alignment { Match }
+import ../../alignment { Match, Run }
 import ../../tally { Metres, Tally }
+import ./scale { Scale }
 
 const missed_weld_cost = 2.0
 const near_miss_cost = 1.0
@@ -15,9 +16,6 @@ const lone_valve_cost = 3.0
 
 // However rare its length, one section isn't worth a gap.
 const max_section_gain = 6.0
-
-// A scale that's been measured over this many steps is as sure as it gets.
-const scale_memory = 3
 
 // One run's welds, exactly and as floats, with the number of valves that come before each.
 pub data Pattern { distances: List<Metres>, welds: List<F64>, valves_before: List<Int> }
@@ -40,57 +38,27 @@ pub fn Pattern.sections(self) -> List<F64> {
   List.filled_by(@welds.size - 1, at => @length(at, at + 1))
 }
 
-fn Pattern.is_far_longer_than(self, other: Pattern) -> Bool {
-  @welds.size * 2 > other.welds.size * 3
-}
-
 fn Pattern.has_valve(self, from: Size, to: Size) -> Bool {
   @valves_before[to] > @valves_before[from]
 }
 
 pub fn median(values: [F64]) -> F64 { values.sorted_by(value => value)[(values.size - 1) / 2] }
 
-// The newer odometer's metres for each of the older one's. Slip comes and goes, so the ratio that
-// was last seen apart from the current one is kept as well. `steps` is how many the current one
-// was measured over, up to `scale_memory`.
-pub data Scale { current: F64 = 1.0, other: F64 = 1.0, steps: Int = 0 }
-
 // What's assumed about where the two runs begin and end.
 pub type Extent = unknown | same
 
-pub type Scorer {
-  pub older: read Pattern,
-  pub newer: read Pattern,
-  pub typical_section: F64,
-  jitter: F64,  // how far two readings of a section usually differ at most, apart from slip
-  section_gains: List<F64>,  // of the older run, or of the newer if that's far longer
-  typical_gain: F64,
-  extent: Extent,
-}
+// What it's worth for the runs to agree on each section of one of them. That's more, the fewer
+// other sections have its length.
+type Rarity { run: Run, gains: List<F64>, typical_gain: F64 }
 
-// `jitter_share` is the jitter as a share of a typical section.
-pub fn Scorer.new(older: Pattern, newer: Pattern, jitter_share: F64, extent: Extent) -> Scorer {
-  // A length that's rare in a short run may be common in the long one, where chance will find it.
-  sections = if newer.is_far_longer_than(older) { newer.sections() } else { older.sections() }
-  typical_section = median(sections)
-  jitter = jitter_share * typical_section
-
-  // Agreeing on a length means more, the fewer other sections have it.
+fn Rarity.new(run: Run, sections: [F64], jitter: F64, jitter_share: F64) -> Rarity {
   sorted = sections.sorted_by(length => length)
-  section_gains = sections.map(length => {
+  gains = sections.map(length => {
     chance = (others_like(length, sorted, jitter) + 2.0 * jitter_share) / F64(sorted.size)
     min(-chance.ln(), max_section_gain)
   })
 
-  Scorer {
-    older,
-    newer,
-    typical_section,
-    jitter,
-    typical_gain: median(section_gains),
-    section_gains,
-    extent,
-  }
+  Rarity { run, typical_gain: median(gains), gains }
 }
 
 // How many of the other lengths are within the jitter of one of them. In a short run there may be
@@ -104,47 +72,63 @@ fn others_like(length: F64, sorted: [F64], jitter: F64) -> F64 {
   jitter / min(length - below, above - length)
 }
 
-// Scores the pipe between two matches as the same in both runs, and returns the scale after it.
-// On an alignment's first step the scale is only a guess, so it costs nothing to differ from it.
-pub fn Scorer.step(self, from: Match, to: Match, scale: Scale) -> (F64, Scale) {
-  older = @older.length(from.older, to.older)
-  newer = @newer.length(from.newer, to.newer)
-  missed = to.older - from.older + to.newer - from.newer - 2
-  base = @valve_score(from, to) - missed_weld_cost * F64(missed)
-  var jitter = @jitter * F64(missed + 1).sqrt()
+// The gain for a step from a match, in which so many welds were missed.
+fn Rarity.gain(self, from: Match, missed: Int) -> F64 {
+  gain = @gains[if @run is :older { from.older } else { from.newer }]
 
   // A length that's rare only because a weld was missed says no more than a typical one.
-  var gain = @section_gains[if @newer.is_far_longer_than(@older) { from.newer } else { from.older }]
-  if missed > 0 { gain = min(gain, @typical_gain) }
+  if missed > 0 { min(gain, @typical_gain) } else { gain }
+}
 
-  error = newer - scale.current * older
-  if scale.steps == 0 {
-    measured = Scale { current: newer / older, other: scale.current, steps: 1 }
-    return (if error.abs() <= jitter { base + gain } else { base }, measured)
-  }
+pub type Scorer {
+  pub older: read Pattern,
+  pub newer: read Pattern,
+  pub typical_section: F64,
+  jitter: F64,  // how far two readings of a section usually differ at most, apart from slip
+  rarity: Rarity,
+  extent: Extent,
+}
 
-  // A scale from a step or two has their jitter in it. So more will fit, and that says less.
-  if scale.steps < scale_memory {
-    doubt = (1.0 + 2.0 / F64(scale.steps * scale.steps)).sqrt()
-    jitter *= doubt
-    gain = max(gain - doubt.ln(), 0.0)
-  }
-
-  adjusted = Scale {
-    ..scale,
-    current: scale.current + error / (older + F64(scale.steps) * @typical_section),
-    steps: min(scale.steps + 1, scale_memory),
-  }
-
-  if error.abs() <= jitter {
-    (base + gain, adjusted)
-  } else if error.abs() <= 2.0 * jitter {
-    (base - near_miss_cost, adjusted)
-  } else if (newer - scale.other * older).abs() <= jitter {
-    (base + gain / 2.0, Scale { ..scale, current: scale.other, other: scale.current })
+// `jitter_share` is the jitter as a share of a typical section.
+pub fn Scorer.new(older: Pattern, newer: Pattern, jitter_share: F64, extent: Extent) -> Scorer {
+  // A length that's rare in a short run may be common in the long one, where chance will find it.
+  is_newer_far_longer = newer.welds.size * 2 > older.welds.size * 3
+  (run, sections) = if is_newer_far_longer {
+    (Run.newer, newer.sections())
   } else {
-    (base - sudden_slip_cost, Scale { ..scale, other: newer / older })
+    (Run.older, older.sections())
   }
+
+  typical_section = median(sections)
+  jitter = jitter_share * typical_section
+  rarity = Rarity(run, sections, jitter, jitter_share)
+  Scorer { older, newer, typical_section, jitter, rarity, extent }
+}
+
+// Scores the pipe between two matches as the same in both runs, and returns the scale after it.
+pub fn Scorer.step(self, from: Match, to: Match, scale: Scale) -> (F64, Scale) {
+  missed = to.older - from.older + to.newer - from.newer - 2
+  (agreement, next_scale) = scale.compare(
+    @older.length(from.older, to.older),
+    @newer.length(from.newer, to.newer),
+    @jitter * F64(missed + 1).sqrt(),
+    @typical_section,
+  )
+
+  length_score = match agreement {
+    :close => @gain(from, missed, scale)
+    :other_ratio => @gain(from, missed, scale) / 2.0
+    :unknown => 0.0
+    :near_miss => -near_miss_cost
+    :sudden_slip => -sudden_slip_cost
+  }
+
+  (@valve_score(from, to) - missed_weld_cost * F64(missed) + length_score, next_scale)
+}
+
+// The more lengths would fit a scale, the less it says that this one does.
+fn Scorer.gain(self, from: Match, missed: Int, scale: Scale) -> F64 {
+  max(@rarity.gain(from, missed) - scale.doubt().ln(), 0.0)
 }
 
 fn Scorer.valve_score(self, from: Match, to: Match) -> F64 {

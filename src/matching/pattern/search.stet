@@ -2,7 +2,8 @@
 // An alignment is a chain of steps over pipe whose lengths agree, with gaps where they don't.
 import ../../alignment { Match, Odometry }
 import ./hints { Hints }
-import ./scoring { Extent, Pattern, Scale, Scorer }
+import ./scale { Scale }
+import ./scoring { Extent, Pattern, Scorer }
 
 // A tool's precision isn't known, so the search tries each of these and keeps the best score. For
 // 12 m sections they run from 2 cm to 32 cm.
