@@ -4,8 +4,7 @@
 part mending
 
 import ../../alignment { Match, Odometry }
-import ../even_pipe/even_pipe
-import ../pattern/scoring { median }
+import ../lengths { above_median, lengths_agree, median }
 import ../../tally { Weld }
 
 // This many stretches in a row have to agree at an edge, since one may do so by luck.
@@ -76,7 +75,6 @@ fn original(older: [Weld], newer: [Weld], links: [Link], odometry: Odometry) -> 
 }
 
 // How far the runs differ on a stretch once slip is taken out, or none if there are too few to say.
-// It's a little above the median, so that a short line doesn't seem precise by luck.
 fn usual_error(links: [Link]) -> F64? {
   var errors = List<F64>()
   for at, link in links {
@@ -84,7 +82,7 @@ fn usual_error(links: [Link]) -> F64? {
     if not others.is_empty() { errors.push(link.error(scale_of(others))) }
   }
 
-  errors.sorted_by(error => error).get(errors.size / 2 + errors.size.isqrt())
+  above_median(errors.sorted_by(error => error), :line)
 }
 
 type Line { links: [Link], allowance: F64 }

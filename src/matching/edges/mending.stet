@@ -89,7 +89,7 @@ fn Runs.agrees(self, link: Link) -> Bool {
 }
 
 fn Runs.is_within_options(self, link: Link) -> Bool {
-  even_pipe.lengths_agree(@odometry, link.older, link.newer)
+  lengths_agree(@odometry, link.older, link.newer)
 }
 
 fn Runs.scale_at(self, pair: Match) -> F64 {

@@ -4,8 +4,9 @@ part mixed_joints
 
 import ../../alignment { Match, Odometry }
 import ./faint_pattern { Lengths }
-import ../pattern/scoring { Pattern, median }
-import ../../tally { Metres, Tally }
+import ../lengths { above_median, lengths_agree, median, metres }
+import ../pattern/scoring { Pattern }
+import ../../tally { Tally }
 
 // Sections are judged a block at a time, by the block and this many on each side of it.
 const block = 10
@@ -86,14 +87,6 @@ pub fn Line.pattern(self) -> Pattern {
   Pattern(@welds.map(weld => metres(weld.at)), @valves.map(at => metres(at)))
 }
 
-pub fn metres(length: F64) -> Metres {
-  Metres.from_float(length, :half_even) else panic("a length on a line fits")
-}
-
-pub fn lengths_agree(odometry: Odometry, older: F64, newer: F64) -> Bool {
-  odometry.lengths_agree(metres(older), metres(newer))
-}
-
 // Returns none unless both runs have even pipe. `matches` serve to measure the scatter, so it
 // does no harm if they're sections out.
 pub fn lines(older: Tally, newer: Tally, matches: [Match], odometry: Odometry) -> (Line, Line)? {
@@ -133,8 +126,7 @@ fn scatter(older: [F64], newer: [F64], matches: [Match]) -> (F64, F64) {
   // The search picks out sections that happen to agree, so a few of them, or a small part of the
   // line, show less than the whole scatter.
   errors = steps.map(((a, b)) => (a - b).abs()).sorted_by(error => error)
-  at_most =
-    errors.get(errors.size / 2 + errors.size.isqrt() + 2) else return (max_roughness, max_roughness)
+  at_most = above_median(errors, :picked) else return (max_roughness, max_roughness)
   is_ample = matches.size >= min(ample_matches, min(older.size, newer.size) * 3 / 4)
   limit = max(roughness_per_scatter * median(errors), at_most) * if is_ample { 1.0 } else { 2.0 }
 
@@ -187,8 +179,7 @@ fn judge(lengths: [F64], scatter: F64) -> Section {
     List.filled_by(alike.size - 1, at => (alike[at + 1] - alike[at]).abs()).sorted_by(step => step)
   roughness = steps.get(steps.size / 2) else F64.infinity()
 
-  // This is a little above the median, so that a few sections don't pass by luck.
-  at_most = steps.get(steps.size / 2 + 2) else steps.last() else roughness
+  at_most = above_median(steps, :block) else steps.last() else roughness
   is_most = 2 * alike.size >= lengths.size or 2.0 * covered >= lengths.sum()
   is_even = is_most and roughness <= max(scatter, min_roughness) and at_most <= max_roughness
   Section {

@@ -1,7 +1,7 @@
 // Tells a faint pattern from scatter. One run can't, but two runs agree on a pattern far more
 // closely than their sections agree with their neighbours.
 import ../../alignment { Match }
-import ../pattern/scoring { median }
+import ../lengths { median }
 
 // A section is measured against this many on each side, which takes out smooth slip.
 const neighbours = 8

@@ -3,6 +3,7 @@
 part anchoring, cut_ends, shifting, walking
 
 import ../../alignment { Match, Odometry }
+import ../lengths { lengths_agree }
 import ../pattern/search { Fit }
 import ../verdict { Basis, Proposal }
 import ./even_pipe { Line }

@@ -36,7 +36,7 @@ fn Runs.agrees(self, from: Pair, to: Pair) -> Bool {
   older = @older.line.welds[to.older].reading - @older.line.welds[from.older].reading
   newer = @newer.line.welds[to.newer].reading - @newer.line.welds[from.newer].reading
   usual = @older.line.sections[min(from.older, to.older)].usual
-  even_pipe.lengths_agree(@odometry, older.abs(), newer.abs())
+  lengths_agree(@odometry, older.abs(), newer.abs())
     and (@shift(to) - @shift(from)).abs() < usual / 4.0
 }
 

@@ -2,6 +2,7 @@
 // are if the pipe is the same than if they agree by chance, so scores add up along a line.
 import ../../alignment { Match, Run }
 import ../../tally { Metres, Tally }
+import ../lengths { median }
 import ./scale { Scale }
 
 const missed_weld_cost = 2.0
@@ -41,8 +42,6 @@ pub fn Pattern.sections(self) -> List<F64> {
 fn Pattern.has_valve(self, from: Size, to: Size) -> Bool {
   @valves_before[to] > @valves_before[from]
 }
-
-pub fn median(values: [F64]) -> F64 { values.sorted_by(value => value)[(values.size - 1) / 2] }
 
 // What's assumed about where the two runs begin and end.
 pub type Extent = unknown | same
