@@ -1,7 +1,8 @@
 // Finds which welds of two runs are the same.
 import ./alignment { Match, Odometry }
 import ./matching/edges/edges
-import ./matching/even_pipe/even_pipe
+import ./matching/even_pipe/blocks
+import ./matching/even_pipe/restoring
 import ./matching/even_pipe/settling
 import ./matching/pattern/scoring { Pattern }
 import ./matching/pattern/search
@@ -23,11 +24,12 @@ fn propose(older: Tally, newer: Tally, odometry: Odometry) -> Proposal {
 
   // In even pipe the search takes missed welds and scatter for a pattern, so that's done again.
   trusted: [Match] = if fit.is_beyond_chance() { fit.matches } else { [] }
-  (older_line, newer_line) = even_pipe.lines(older, newer, trusted, odometry) else return Proposal {
+  judged = blocks.find(older, newer, trusted) else return Proposal {
     matches: fit.matches,
     basis: if fit.is_beyond_chance() { :sound } else { :chance },
   }
 
+  (older_line, newer_line) = restoring.lines(older, newer, judged, odometry)
   settling.settle(older_line, newer_line, odometry, trusted, () => {
     search.find(older_line.pattern(), newer_line.pattern(), odometry)
   })

@@ -1,7 +1,7 @@
 // Notices that one tool went through the line the other way.
 import ../alignment { Odometry }
 import ../tally { Metres, Tally, Weld }
-import ./even_pipe/even_pipe
+import ./even_pipe/blocks
 import ./pattern/scoring { Pattern }
 import ./pattern/search { Fit, beyond_chance_score, distinctive_mean_gain }
 import ./verdict
@@ -28,7 +28,7 @@ pub fn fits_better_reversed(older: Tally, newer: Tally, forward: Fit, odometry: 
   // Slip and missed welds can make even pipe fit better either way.
   is_clear(backward, older, newer)
     and backward.evidence >= forward.evidence + beyond_chance_score
-    and even_pipe.lines(older, reversed, backward.matches, odometry) is none
+    and blocks.find(older, reversed, backward.matches) is none
 }
 
 // Whether the matches cover over half of the shorter run, and have a pattern all along.

@@ -1,6 +1,6 @@
 // Tells a mix of joints, such as whole and half ones, from even pipe. A double joint looks like two
 // with a missed weld, but tools miss few welds, and two runs seldom miss the same ones.
-part of even_pipe
+part of blocks
 
 // In a mix, at least this share of the sections differ plainly from the one before. It takes more
 // to part runs that are equally long, since as even pipe they'd start and end together.
@@ -14,15 +14,11 @@ const min_shared_changes = 8
 const min_odd_share = 0.4
 
 // One run's sections, those of them that were matched one for one, and its blocks.
-type Joints { lengths: [F64], matched: [Lengths?], blocks: List<Section> }
+type Joints { lengths: [F64], matched: [Lengths?], blocks: List<Block> }
 
 // Calls the blocks of each run patterned where either run shows a mix. Returns none if that leaves
 // one of them no even pipe.
-fn without_mixed(
-  older: Joints,
-  newer: Joints,
-  matches: [Match],
-) -> (List<Section>, List<Section>)? {
+fn without_mixed(older: Joints, newer: Joints, matches: [Match]) -> (List<Block>, List<Block>)? {
   // With about as many of each length, a missed weld may decide which is the usual one.
   if not older.shares_usual_length(newer) { return none }
   share = if parts_equal_runs(older.lengths, newer.lengths, matches) {
@@ -39,8 +35,8 @@ fn without_mixed(
     .map(pair => (older.block_of(pair.older), newer.block_of(pair.newer)))
     .filter(pair => in_older.has(pair.0) or in_newer.has(pair.1))
   (
-    try older.patterned_at(in_older.keys() + facing.map(pair => pair.0)),
-    try newer.patterned_at(in_newer.keys() + facing.map(pair => pair.1)),
+    try patterned_at(older.blocks, in_older.keys() + facing.map(pair => pair.0)),
+    try patterned_at(newer.blocks, in_newer.keys() + facing.map(pair => pair.1)),
   )
 }
 
@@ -54,20 +50,14 @@ fn parts_equal_runs(older: [F64], newer: [F64], matches: [Match]) -> Bool {
 }
 
 fn Joints.shares_usual_length(self, other: Joints) -> Bool {
-  usuals = other.blocks.map(expected => expected.usual).sorted_by(usual => usual)
+  usuals = other.blocks.map(block => block.usual).sorted_by(usual => usual)
   @blocks.any(own => {
     next = usuals.partition_point(usual => usual < own.usual)
     usuals[max(next - 1, 0)..].first_items(2).any(usual => is_similar(own.usual, usual))
   })
 }
 
-fn Joints.block_of(self, weld: Size) -> Int { min(weld / block, @blocks.size - 1) }
-
-fn Joints.patterned_at(self, numbers: [Int]) -> List<Section>? {
-  var blocks = @blocks
-  for at in numbers { blocks[at].kind = :patterned }
-  if blocks.any(expected => expected.kind is :whole) { blocks } else { none }
-}
+fn Joints.block_of(self, weld: Size) -> Int { min(weld / block_size, @blocks.size - 1) }
 
 // The sections that differ plainly from the one before.
 fn changes(lengths: [F64]) -> List<Int> {
@@ -102,8 +92,8 @@ fn Joints.mixed(self, varied: [List<Int>]) -> Set<Int> {
 
 // Whether the other run has the changes in and around a row of blocks, as far as it was matched.
 fn Joints.is_shared(self, row: [Int]) -> Bool {
-  start = max(row[0] * block - margin, 0)
-  matched = @matched[start..min((row[row.size - 1] + 1) * block + margin, @matched.size)]
+  start = max(row[0] * block_size - context, 0)
+  matched = @matched[start..min((row[row.size - 1] + 1) * block_size + context, @matched.size)]
   first = matched.find_where(section => section is not none) else return false
   last = matched.find_last_where(section => section is not none) else first
   shared = changes(@lengths[start..start + matched.size])

@@ -6,7 +6,7 @@ import ../../alignment { Match, Odometry }
 import ../lengths { lengths_agree }
 import ../pattern/search { Fit }
 import ../verdict { Basis, Proposal }
-import ./even_pipe { Line }
+import ./restoring { Line }
 
 // With fewer matches in patterned pipe, the pattern may be chance.
 const min_pattern = 10
