@@ -26,7 +26,7 @@ table Level | depth: Depth {
   severe    | 75
 }
 
-type Line {
+type ModelRow {
   run: Text,
   defect: Defect,
   reason: Text,
@@ -67,7 +67,7 @@ fn least_from(start: Int, is_enough: fn(Int) -> Bool) -> Int {
   number
 }
 
-fn line_for(run: Str, defect: Defect, reason: Str, growth: Percent, outlook: Outlook) -> Line {
+fn line_for(run: Str, defect: Defect, reason: Str, growth: Percent, outlook: Outlook) -> ModelRow {
   rate =
     least_from(outlook.min_rate.units, rate => rate * outlook.years.units >= growth.units * 100)
   head_start = if run == "old" { outlook.years.units } else { 0 }
@@ -79,7 +79,7 @@ fn line_for(run: Str, defect: Defect, reason: Str, growth: Percent, outlook: Out
   has_place = run == "new" or reason != "outside_alignment"
   distance = if run == "old" and has_place { defect.distance + 1 } else { defect.distance }
   weld = newer_welds.find_last_where(at => at <= F64(distance)) else 0
-  Line {
+  ModelRow {
     run,
     defect,
     reason,
@@ -90,8 +90,8 @@ fn line_for(run: Str, defect: Defect, reason: Str, growth: Percent, outlook: Out
   }
 }
 
-fn due_lines(outcome: Analysis, outlook: Outlook) -> List<Line> {
-  var lines = List<Line>()
+fn due_lines(outcome: Analysis, outlook: Outlook) -> List<ModelRow> {
+  var lines = List<ModelRow>()
   singles = outcome.results.new + outcome.results.unmatched
   for at, defect in outcome.older.defects {
     single = singles.first_where(one => one.run == :older and one.defect == at) else continue
@@ -114,7 +114,7 @@ fn due_lines(outcome: Analysis, outlook: Outlook) -> List<Line> {
 
 fn model_rows(outcome: Analysis, outlook: Outlook) -> List<Text> {
   lines = due_lines(outcome, outlook).sorted_by(line => (line.distance, line.defect.clock))
-  var digs = List<List<Line>>()
+  var digs = List<List<ModelRow>>()
   for weld in 0..newer_welds.size {
     dig = lines.filter(line => line.weld == weld)
     if not dig.is_empty() { digs.push(dig) }

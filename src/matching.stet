@@ -1,6 +1,7 @@
 // Finds which welds of two runs are the same.
 import ./alignment { Match, Odometry }
-import ./matching/edges/edges
+import ./matching/edges/mending
+import ./matching/edges/trimming
 import ./matching/even_pipe/blocks
 import ./matching/even_pipe/restoring
 import ./matching/even_pipe/settling
@@ -12,8 +13,8 @@ import ./tally { Tally }
 
 pub fn find(older: Tally, newer: Tally, odometry: Odometry) -> Proposal {
   rough = propose(older, newer, odometry)
-  matches = edges.mended(older.welds, newer.welds, rough.matches, odometry)
-  Proposal { ..rough, matches: edges.trimmed(older.welds, newer.welds, matches, odometry) }
+  matches = mending.mended(older.welds, newer.welds, rough.matches, odometry)
+  Proposal { ..rough, matches: trimming.trimmed(older.welds, newer.welds, matches, odometry) }
 }
 
 fn propose(older: Tally, newer: Tally, odometry: Odometry) -> Proposal {

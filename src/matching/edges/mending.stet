@@ -1,6 +1,9 @@
 // Matches the welds that the search passed over, though they agree. It goes by the precision that
 // suits most of the line, so a gap may cost it less than a few rough readings or missed welds do.
-part of edges
+import ../../alignment { Match, Odometry }
+import ../../tally { Weld }
+import ../lengths { lengths_agree }
+import ./links { Link, edge_size, links_between, original, scale_of, slip_window, usual_error }
 
 // Lengths agree if they're within this share of the tolerance, or this many times the line's usual
 // difference. That's closer than an edge asks, or more joints that were replaced one for one would
@@ -20,13 +23,13 @@ pub fn mended(older: [Weld], newer: [Weld], matches: [Match], odometry: Odometry
   if links.is_empty() { return matches }
   var allowance = well_within * F64(odometry.tolerance)
   if usual_error(links) is some(usual) { allowance = max(allowance, mending_leeway * usual) }
-  runs = Runs { older, newer, odometry, line: Line { links, allowance } }
+  mender = Mender { older, newer, odometry, links, allowance }
   var all = List<Match>()
   for at in 0..=matches.size {
     var gap = Gap { before: matches.get(at - 1), after: matches.get(at) }
-    all.append(runs.weld_for_weld(gap) else runs.walk(gap, 1))
+    all.append(mender.weld_for_weld(gap) else mender.follow(gap, 1))
     gap.before = all.last()
-    all.append(runs.walk(gap, -1).reversed())
+    all.append(mender.follow(gap, -1).reversed())
     if gap.after is some(pair) { all.push(pair) }
   }
 
@@ -36,21 +39,22 @@ pub fn mended(older: [Weld], newer: [Weld], matches: [Match], odometry: Odometry
 // The welds between two successive matches. At an end of the alignment, one of those is none.
 data Gap { before: Match?, after: Match? }
 
-type Runs { older: [Weld], newer: [Weld], odometry: Odometry, line: Line }
+// `links` are those in original pipe, and `allowance` is how far another may be out.
+type Mender { older: [Weld], newer: [Weld], odometry: Odometry, links: [Link], allowance: F64 }
 
-fn Runs.has(self, gap: Gap, older: Int, newer: Int) -> Bool {
+fn Mender.has(self, gap: Gap, older: Int, newer: Int) -> Bool {
   (gap.before?.older else -1) < older < (gap.after?.older else @older.size)
     and (gap.before?.newer else -1) < newer < (gap.after?.newer else @newer.size)
 }
 
 // The matches that follow from one side of a gap, going forward (1) or back (-1).
-fn Runs.walk(self, gap: Gap, way: Int) -> List<Match> {
+fn Mender.follow(self, gap: Gap, way: Int) -> List<Match> {
   (near, far) = if way > 0 { (gap.before, gap.after) } else { (gap.after, gap.before) }
   var pairs = List<Match>()
   var from = near else return pairs
-  while @next(from, way, gap) is some(link) {
+  while @next_link(from, way, gap) is some(link) {
     // A whole joint that doesn't agree may be one of a row of new ones, and so may those before it.
-    if not @agrees(link) {
+    if not @agrees_well(link) {
       if link.is_one_section() { pairs.truncate(max(pairs.size - edge_size, 0)) }
       break
     }
@@ -64,12 +68,12 @@ fn Runs.walk(self, gap: Gap, way: Int) -> List<Match> {
 }
 
 // The link to the next two welds that aren't plainly apart, in the gap or at its far side.
-fn Runs.next(self, from: Match, way: Int, gap: Gap) -> Link? {
+fn Mender.next_link(self, from: Match, way: Int, gap: Gap) -> Link? {
   var older = from.older + way, newer = from.newer + way
   for _ in 0..=max_missed {
     if @older.get(older) is none or @newer.get(newer) is none { break }
     link = Link(@older, @newer, from, Match { older, newer })
-    if link.error(1.0) <= max(plainly_apart * link.older, @line.allowance) {
+    if link.error(1.0) <= max(plainly_apart * link.older, @allowance) {
       is_inside = @has(gap, older, newer) or link.to == gap.before or link.to == gap.after
       return if is_inside { link } else { none }
     }
@@ -80,26 +84,22 @@ fn Runs.next(self, from: Match, way: Int, gap: Gap) -> Link? {
   none
 }
 
-fn Link.is_one_section(self) -> Bool {
-  (@to.older - @from.older).abs() == 1 and (@to.newer - @from.newer).abs() == 1
+fn Mender.agrees_well(self, link: Link) -> Bool {
+  link.error(@scale_at(link.from)) <= @allowance and @is_within_options(link)
 }
 
-fn Runs.agrees(self, link: Link) -> Bool {
-  link.error(@scale_at(link.from)) <= @line.allowance and @is_within_options(link)
-}
-
-fn Runs.is_within_options(self, link: Link) -> Bool {
+fn Mender.is_within_options(self, link: Link) -> Bool {
   lengths_agree(@odometry, link.older, link.newer)
 }
 
-fn Runs.scale_at(self, pair: Match) -> F64 {
-  at = @line.links.partition_point(link => link.from.older < pair.older)
-  scale_of(@line.links[..at].last_items(slip_window) + @line.links[at..].first_items(slip_window))
+fn Mender.scale_at(self, pair: Match) -> F64 {
+  at = @links.partition_point(link => link.from.older < pair.older)
+  scale_of(@links[..at].last_items(slip_window) + @links[at..].first_items(slip_window))
 }
 
 // Matches the whole of a gap if new joints would hardly fit as it does. So many of them wouldn't
 // all be within the tolerance, and nor would they all be out the same way, as in a spell of slip.
-fn Runs.weld_for_weld(self, gap: Gap) -> List<Match>? {
+fn Mender.weld_for_weld(self, gap: Gap) -> List<Match>? {
   (from, to) = (try gap.before, try gap.after)
   welds = to.older - from.older - 1
   if welds == 0 or to.newer - from.newer - 1 != welds { return none }
@@ -107,9 +107,8 @@ fn Runs.weld_for_weld(self, gap: Gap) -> List<Match>? {
     List.filled_by(welds, at => Match { older: from.older + at + 1, newer: from.newer + at + 1 })
   links = links_between(@older, @newer, [from] + pairs + [to])
   scale = @scale_at(from)
-  is_slip = [1.0, -1.0].any(
-    sign => links.sum(link => max(sign * link.excess(scale), 0.0)) <= @line.allowance
-  )
+  is_slip =
+    [1.0, -1.0].any(sign => links.sum(link => max(sign * link.excess(scale), 0.0)) <= @allowance)
   is_close =
     links.size >= edge_size and links.all(link => link.error(scale) <= F64(@odometry.tolerance))
   if (is_close or is_slip) and links.all(link => @is_within_options(link)) { pairs } else { none }

@@ -21,9 +21,10 @@ const repair_doubt = 1.0
 // A valve, or else the start of an odd section, which has a `length`.
 data Landmark { at: F64, section: Size, length: F64?, weight: F64 = 1.0 }
 
-type Run { line: read Line, landmarks: List<Landmark> }
+// A Line with its landmarks, in order.
+type MarkedLine { line: read Line, landmarks: List<Landmark> }
 
-fn Run.new(line: Line) -> Run {
+fn MarkedLine.new(line: Line) -> MarkedLine {
   var landmarks = List<Landmark>()
   for number, section in line.sections {
     length = line.length(number)
@@ -41,16 +42,16 @@ fn Run.new(line: Line) -> Run {
     })
   }
 
-  Run { line, landmarks: landmarks.sorted_by(landmark => landmark.at) }
+  MarkedLine { line, landmarks: landmarks.sorted_by(landmark => landmark.at) }
 }
 
 // The landmarks in the sections from weld `first` to weld `last`.
-fn Run.between(self, first: Int, last: Int) -> [Landmark] {
+fn MarkedLine.between(self, first: Int, last: Int) -> [Landmark] {
   start = @landmarks.partition_point(landmark => landmark.section < first)
   @landmarks[start..@landmarks.partition_point(landmark => landmark.section < last)]
 }
 
-fn Run.is_like(self, own: Landmark, other: Landmark) -> Bool {
+fn MarkedLine.is_like(self, own: Landmark, other: Landmark) -> Bool {
   match (own.length, other.length) {
     (some(a), some(b)) => (a - b).abs() <= @line.sections[own.section].allowance
     (none, none) => true
@@ -59,7 +60,7 @@ fn Run.is_like(self, own: Landmark, other: Landmark) -> Bool {
 }
 
 // Whether this run saw the other's landmark, if its own distances are greater by `shift`.
-fn Run.saw(self, other: Landmark, shift: F64) -> Bool {
+fn MarkedLine.saw(self, other: Landmark, shift: F64) -> Bool {
   next = @landmarks.partition_point(own => own.at < other.at + shift)
   @landmarks[max(next - 2, 0)..].first_items(4).any(own => {
     @line.is_in_line(own.section, own.at - other.at - shift) and @is_like(own, other)
@@ -67,7 +68,7 @@ fn Run.saw(self, other: Landmark, shift: F64) -> Bool {
 }
 
 // The best landmark that both runs saw, or else the odometers' choice.
-fn Runs.anchor(self) -> Draft {
+fn Settler.anchor(self) -> Draft {
   unsettled = Draft { pairs: if @origin is some(pair) { [pair] } else { [] } }
   expected = if @origin is some(pair) { @shift(pair) } else { 0.0 }
   sighting = @best_landmark(@whole(), expected) else return unsettled
@@ -95,7 +96,7 @@ fn Runs.anchor(self) -> Draft {
 }
 
 // The first whole sections that the odometers put within half a section of each other.
-fn Runs.by_odometers(self) -> Pair? {
+fn Settler.by_odometers(self) -> Pair? {
   for older, weld in @older.line.welds {
     newer = @newer.line.nearest(weld.reading, other => other.reading)
     pair = Pair { older, newer }
@@ -112,7 +113,7 @@ fn Runs.by_odometers(self) -> Pair? {
 // A pair of welds beside the landmark that the most others confirm, and their total weight. To lie
 // at the `expected` shift is worth one more. A tie goes to the nearest to that, or to the shift at
 // which the room starts, since two runs often start at one place whatever their odometers say.
-fn Runs.best_landmark(self, room: Room, expected: F64) -> Sighting? {
+fn Settler.best_landmark(self, room: Room, expected: F64) -> Sighting? {
   older = @older.between(room.before.older, room.after.older)
   newer = @newer.between(room.before.newer, room.after.newer)
   starts = @shift(@bound(room, 1) else @starts())
@@ -143,7 +144,7 @@ fn Runs.best_landmark(self, room: Room, expected: F64) -> Sighting? {
 }
 
 // Two welds near a pair of landmarks that are in line if the landmarks are.
-fn Runs.beside(self, landmark: Landmark, other: Landmark, room: Room) -> Pair? {
+fn Settler.beside(self, landmark: Landmark, other: Landmark, room: Room) -> Pair? {
   shift = other.at - landmark.at
   opposite = @older.line.nearest(@newer.line.welds[other.section].at - shift, weld => weld.at)
   for older in [landmark.section, landmark.section + 1, opposite] {
@@ -159,11 +160,11 @@ fn Runs.beside(self, landmark: Landmark, other: Landmark, room: Room) -> Pair? {
 
 // On how many sides the lengths agree for two sections. A repair's short pieces have others beside
 // them, which tells them from a lone short section of the same length.
-fn Runs.sides_agreeing(self, pair: Pair, room: Room) -> Int {
+fn Settler.sides_agreeing(self, pair: Pair, room: Room) -> Int {
   [1, -1].count(way => @next(pair, way, room) is some(to) and @next(to, way, room) is not none)
 }
 
-fn Runs.support(self, older: [Landmark], shift: F64) -> F64 {
+fn Settler.support(self, older: [Landmark], shift: F64) -> F64 {
   var support = 0.0, misses = 0
   for landmark in older {
     if @newer.saw(landmark, shift) {
@@ -181,7 +182,7 @@ fn Runs.support(self, older: [Landmark], shift: F64) -> F64 {
 
 // A walk from `start` is in doubt from the first valve that only one run saw, unless both saw a
 // landmark after that.
-fn Runs.beyond_doubt(self, start: Pair, walked: [Pair]) -> [Pair] {
+fn Settler.beyond_doubt(self, start: Pair, walked: [Pair]) -> [Pair] {
   var end = walked.size
   for at, to in reverse walked {
     from = walked.get(at - 1) else start
@@ -194,7 +195,7 @@ fn Runs.beyond_doubt(self, start: Pair, walked: [Pair]) -> [Pair] {
 }
 
 // The valves between two matches that only one run saw.
-fn Runs.lone_valves(self, a: Pair, b: Pair) -> Int {
+fn Settler.lone_valves(self, a: Pair, b: Pair) -> Int {
   older = @older.between(min(a.older, b.older), max(a.older, b.older))
   newer = @newer.between(min(a.newer, b.newer), max(a.newer, b.newer))
   older.count(own => own.length is none and not @newer.saw(own, @shift(a)))
@@ -203,7 +204,7 @@ fn Runs.lone_valves(self, a: Pair, b: Pair) -> Int {
 
 // Any two lines have a landmark or two that look alike, but they can only be brought together by
 // changes of length.
-fn Runs.evidence(self, pairs: [Pair]) -> F64 {
+fn Settler.evidence(self, pairs: [Pair]) -> F64 {
   last_pair = pairs.last() else return 0.0
   is_end_to_end = pairs[0] == @starts() and last_pair == @ends()
   var evidence = -repair_doubt * F64(@open_ends(pairs).size), by_odd_sections = 0.0
@@ -239,7 +240,7 @@ fn Runs.evidence(self, pairs: [Pair]) -> F64 {
 }
 
 // How many odd sections the newer run has before the older one starts, or after it ends.
-fn Runs.odd_beyond_older(self, first: Pair, last: Pair) -> Int {
+fn Settler.odd_beyond_older(self, first: Pair, last: Pair) -> Int {
   end = @ends()
   before = @newer.between(0, first.newer - first.older)
   after = @newer.between(min(last.newer + end.older - last.older, end.newer), end.newer)

@@ -13,7 +13,7 @@ type Crossing =
   | other
 
 // Takes out the pairs between a nearly whole piece and the one that may be the repair's other end.
-fn Runs.without_new_pipe(self, pairs: [Pair]) -> List<Pair> {
+fn Settler.without_new_pipe(self, pairs: [Pair]) -> List<Pair> {
   var kept = List<Pair>(), last: (Crossing, Size)? = none
   for at, to in pairs {
     crossing: Crossing = if at == 0 { :other } else { @crossing(pairs[at - 1], to) }
@@ -39,7 +39,7 @@ fn Runs.without_new_pipe(self, pairs: [Pair]) -> List<Pair> {
 }
 
 // The first piece lies between `from` and `inside`, and the second ends at `to`.
-fn Runs.are_ends_of_repair(
+fn Settler.are_ends_of_repair(
   self,
   first: Crossing,
   second: Crossing,
@@ -60,7 +60,7 @@ fn Runs.are_ends_of_repair(
   }
 }
 
-fn Runs.crossing(self, from: Pair, to: Pair) -> Crossing {
+fn Settler.crossing(self, from: Pair, to: Pair) -> Crossing {
   older = @older.line.sections[from.older..to.older]
   newer = @newer.line.sections[from.newer..to.newer]
   has_valve = @newer.between(from.newer, to.newer).any(landmark => landmark.length is none)

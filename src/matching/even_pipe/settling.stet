@@ -20,10 +20,10 @@ pub fn settle(
   trusted: [Match],
   search: fn() -> Fit,
 ) -> Proposal {
-  runs = Runs(older, newer, odometry)
+  settler = Settler(older, newer, odometry)
   older_welds = older.seen_welds()
   newer_welds = newer.seen_welds()
-  var anchors = runs.in_patterned_pipe(trusted.map(pair => {
+  var anchors = settler.in_patterned_pipe(trusted.map(pair => {
     Match { older: older_welds[pair.older], newer: newer_welds[pair.newer] }
   }))
 
@@ -32,21 +32,21 @@ pub fn settle(
   // Missed welds in even pipe can lead the first search past a short stretch with a pattern.
   if not has_pattern and older.has_patterned_pipe() and newer.has_patterned_pipe() {
     found = search()
-    if found.is_beyond_chance() { anchors = runs.in_patterned_pipe(found.matches) }
+    if found.is_beyond_chance() { anchors = settler.in_patterned_pipe(found.matches) }
   }
 
-  var draft = if anchors.is_empty() { runs.anchor() } else { Draft { pairs: anchors } }
-  runs.complete(edit draft)
-  if runs.open_ends(draft.pairs).any(room => runs.has_even_pipe(room)) {
-    runs.guess_ends(edit draft, search().matches)
+  var draft = if anchors.is_empty() { settler.anchor() } else { Draft { pairs: anchors } }
+  settler.complete(edit draft)
+  if settler.open_ends(draft.pairs).any(room => settler.has_even_pipe(room)) {
+    settler.guess_ends(edit draft, search().matches)
   }
 
-  pairs = runs.without_new_pipe(draft.pairs)
+  pairs = settler.without_new_pipe(draft.pairs)
   Proposal {
     matches: pairs.filter_map(pair => {
       Match { older: try older.welds[pair.older].seen, newer: try newer.welds[pair.newer].seen }
     }),
-    basis: basis_of(has_pattern or runs.evidence(pairs) > 0.0, draft.has_guess),
+    basis: basis_of(has_pattern or settler.evidence(pairs) > 0.0, draft.has_guess),
   }
 }
 
@@ -72,51 +72,51 @@ fn Room.has(self, pair: Pair) -> Bool {
 data Draft { pairs: List<Pair>, has_guess: Bool = false }
 
 // `origin` is where the odometers put the runs together.
-type Runs { older: Run, newer: Run, odometry: Odometry, origin: Pair? = none }
+type Settler { older: MarkedLine, newer: MarkedLine, odometry: Odometry, origin: Pair? = none }
 
-fn Runs.new(older: Line, newer: Line, odometry: Odometry) -> Runs {
-  var runs = Runs { older: Run(older), newer: Run(newer), odometry }
-  runs.origin = runs.by_odometers()
-  runs
+fn Settler.new(older: Line, newer: Line, odometry: Odometry) -> Settler {
+  var settler = Settler { older: MarkedLine(older), newer: MarkedLine(newer), odometry }
+  settler.origin = settler.by_odometers()
+  settler
 }
 
-fn Runs.starts(self) -> Pair { Pair { older: 0, newer: 0 } }
+fn Settler.starts(self) -> Pair { Pair { older: 0, newer: 0 } }
 
-fn Runs.ends(self) -> Pair {
+fn Settler.ends(self) -> Pair {
   Pair { older: @older.line.welds.size - 1, newer: @newer.line.welds.size - 1 }
 }
 
-fn Runs.whole(self) -> Room {
+fn Settler.whole(self) -> Room {
   Room {
     before: Pair { older: -1, newer: -1 },
     after: Pair { older: @older.line.welds.size, newer: @newer.line.welds.size },
   }
 }
 
-fn Runs.rooms(self, pairs: [Pair]) -> List<Room> {
+fn Settler.rooms(self, pairs: [Pair]) -> List<Room> {
   bounds = [@whole().before] + pairs + [@whole().after]
   List.filled_by(bounds.size - 1, at => Room { before: bounds[at], after: bounds[at + 1] })
 }
 
 // What lies before the first pair and after the last, where both runs go on.
-fn Runs.open_ends(self, pairs: [Pair]) -> List<Room> {
+fn Settler.open_ends(self, pairs: [Pair]) -> List<Room> {
   @rooms(pairs).filter(room => {
     (room.before == @whole().before or room.after == @whole().after)
       and room.has(Pair { older: room.before.older + 1, newer: room.before.newer + 1 })
   })
 }
 
-fn Runs.has_even_pipe(self, room: Room) -> Bool {
+fn Settler.has_even_pipe(self, room: Room) -> Bool {
   @older.line.has_even_pipe(room.before.older, room.after.older)
     or @newer.line.has_even_pipe(room.before.newer, room.after.newer)
 }
 
 // How much greater the newer run's distances are at a pair. It only changes with the line's length.
-fn Runs.shift(self, pair: Pair) -> F64 {
+fn Settler.shift(self, pair: Pair) -> F64 {
   @newer.line.welds[pair.newer].at - @older.line.welds[pair.older].at
 }
 
-fn Runs.in_patterned_pipe(self, matches: [Match]) -> List<Pair> {
+fn Settler.in_patterned_pipe(self, matches: [Match]) -> List<Pair> {
   pairs = matches.map(pair => Pair.of_match(pair)).filter(pair => {
     not @older.line.has_even_pipe(pair.older - 1, pair.older + 1)
       and not @newer.line.has_even_pipe(pair.newer - 1, pair.newer + 1)
@@ -126,7 +126,7 @@ fn Runs.in_patterned_pipe(self, matches: [Match]) -> List<Pair> {
 }
 
 // Matches all that follows from the pairs, and puts them in order.
-fn Runs.complete(self, edit draft: Draft) {
+fn Settler.complete(self, edit draft: Draft) {
   if draft.pairs.is_empty() { return }
   draft.pairs.sort_by(pair => pair.older)
   var rooms = @rooms(draft.pairs)
@@ -139,7 +139,7 @@ fn Runs.complete(self, edit draft: Draft) {
 
 // Beyond a change of length, nothing settles even pipe without a landmark. So a pair is guessed at
 // the far end, and followed back to the change.
-fn Runs.guess_ends(self, edit draft: Draft, guesses: [Match]) {
+fn Settler.guess_ends(self, edit draft: Draft, guesses: [Match]) {
   for room in @open_ends(draft.pairs) {
     if not @has_even_pipe(room) { continue }
     way = if room.before == @whole().before { -1 } else { 1 }
@@ -169,7 +169,7 @@ fn Runs.guess_ends(self, edit draft: Draft, guesses: [Match]) {
 }
 
 // Adds matches to the draft, and returns the parts of the room that need another look.
-fn Runs.fill(self, room: Room, edit draft: Draft) -> List<Room> {
+fn Settler.fill(self, room: Room, edit draft: Draft) -> List<Room> {
   var left = copy room
 
   // Where the lengths agree, it takes two landmarks to shift the pipe, as each run may have missed
@@ -212,7 +212,7 @@ fn Runs.fill(self, room: Room, edit draft: Draft) -> List<Room> {
 }
 
 // The match from which a room is entered, going forward (1) or back (-1).
-fn Runs.bound(self, room: Room, way: Int) -> Pair? {
+fn Settler.bound(self, room: Room, way: Int) -> Pair? {
   pair = if way > 0 { room.before } else { room.after }
   if @whole().has(pair) { pair } else { none }
 }

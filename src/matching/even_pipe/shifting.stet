@@ -15,7 +15,7 @@ fn Sighting.weight(self) -> F64 {
   if @may_be_slip and @support < 2.0 { @support - slip_doubt } else { @support }
 }
 
-fn Run.may_be_slip(self, landmark: Landmark) -> Bool {
+fn MarkedLine.may_be_slip(self, landmark: Landmark) -> Bool {
   usual = @line.sections[landmark.section].usual
   landmark.length is some(length) and (length - usual).abs() <= max_sudden_slip * usual
 }
@@ -23,7 +23,7 @@ fn Run.may_be_slip(self, landmark: Landmark) -> Bool {
 data Ruling { is_taken: Bool, is_guess: Bool }
 
 // The other choice is that the pipe goes on in line with a match that bounds the room.
-fn Runs.ruling(self, sighting: Sighting, room: Room) -> Ruling {
+fn Settler.ruling(self, sighting: Sighting, room: Room) -> Ruling {
   bounds = [1, -1].filter_map(way => @bound(room, way))
   if bounds.any(bound => @is_within_slip(sighting.pair, bound)) {
     return Ruling { is_taken: true, is_guess: false }
@@ -50,7 +50,7 @@ fn Runs.ruling(self, sighting: Sighting, room: Room) -> Ruling {
 
 // How many of a room's two sides a pair is in line with. Where a side is open, that's the place at
 // which the runs start or end, or at which their odometers agree.
-fn Runs.sides_in_line(self, pair: Pair, room: Room) -> Int {
+fn Settler.sides_in_line(self, pair: Pair, room: Room) -> Int {
   starts: List<Pair?> = if @bound(room, 1) is some(bound) { [bound] } else { [@starts(), @origin] }
   fits_before = starts.any(start => start is some(other) and @is_within_slip(pair, other))
   fits_after = @is_within_slip(pair, @bound(room, -1) else @ends())
@@ -58,18 +58,18 @@ fn Runs.sides_in_line(self, pair: Pair, room: Room) -> Int {
 }
 
 // Whether sudden slips would explain the change of shift between two pairs.
-fn Runs.is_within_slip(self, a: Pair, b: Pair) -> Bool {
+fn Settler.is_within_slip(self, a: Pair, b: Pair) -> Bool {
   usual = @older.line.sections[min(a.older, @older.line.sections.size - 1)].usual
   (@shift(a) - @shift(b)).abs() <= max_sudden_slip * usual
 }
 
 // Whether whole sections go on just beyond a match, as they would after one that was misread. That
 // one may be joined to the next by a missed weld.
-fn Runs.is_sudden_slip(self, from: Pair, way: Int, room: Room) -> Bool {
+fn Settler.is_sudden_slip(self, from: Pair, way: Int, room: Room) -> Bool {
   [1, 2].any(sections => @resumed_at(from.older + way * sections, from, way, room) is not none)
 }
 
-fn Runs.furthest_within_slip(self, from: Pair, way: Int, room: Room) -> Pair? {
+fn Settler.furthest_within_slip(self, from: Pair, way: Int, room: Room) -> Pair? {
   var older = if way > 0 { room.after.older - 1 } else { room.before.older + 1 }
   while older != from.older {
     if @resumed_at(older, from, -way, room) is some(pair) { return pair }
@@ -81,7 +81,7 @@ fn Runs.furthest_within_slip(self, from: Pair, way: Int, room: Room) -> Pair? {
 
 // An older weld's partner, if they're within a slip of `known` and whole sections lead on from
 // them.
-fn Runs.resumed_at(self, older: Int, known: Pair, way: Int, room: Room) -> Pair? {
+fn Settler.resumed_at(self, older: Int, known: Pair, way: Int, room: Room) -> Pair? {
   expected = (try @older.line.welds.get(older)).at + @shift(known)
   pair = Pair { older, newer: @newer.line.nearest(expected, weld => weld.at) }
   is_resumed =

@@ -2,7 +2,7 @@
 part of settling
 
 // The matches beyond `start`, for as long as the lengths agree.
-fn Runs.walk(self, start: Pair, way: Int, room: Room) -> List<Pair> {
+fn Settler.walk(self, start: Pair, way: Int, room: Room) -> List<Pair> {
   var pairs = List<Pair>(), from = start
   while @next(from, way, room) is some(to) {
     pairs.push(to)
@@ -14,7 +14,7 @@ fn Runs.walk(self, start: Pair, way: Int, room: Room) -> List<Pair> {
 
 // A weld may be passed over only where the other run has a long section, as it would if it had
 // missed that weld.
-fn Runs.next(self, from: Pair, way: Int, room: Room) -> Pair? {
+fn Settler.next(self, from: Pair, way: Int, room: Room) -> Pair? {
   var to = Pair { older: from.older + way, newer: from.newer + way }
   behind = if way > 0 { 1 } else { 0 }
   while room.has(to) {
@@ -32,7 +32,7 @@ fn Runs.next(self, from: Pair, way: Int, room: Room) -> Pair? {
 }
 
 // Over many sections the slip that's allowed comes to a whole one, so the welds must be near too.
-fn Runs.agrees(self, from: Pair, to: Pair) -> Bool {
+fn Settler.agrees(self, from: Pair, to: Pair) -> Bool {
   older = @older.line.welds[to.older].reading - @older.line.welds[from.older].reading
   newer = @newer.line.welds[to.newer].reading - @newer.line.welds[from.newer].reading
   usual = @older.line.sections[min(from.older, to.older)].usual
@@ -40,19 +40,19 @@ fn Runs.agrees(self, from: Pair, to: Pair) -> Bool {
     and (@shift(to) - @shift(from)).abs() < usual / 4.0
 }
 
-fn Runs.past_break(self, from: Pair, way: Int, room: Room) -> Pair? {
+fn Settler.past_break(self, from: Pair, way: Int, room: Room) -> Pair? {
   @past_older_slip(from, way, room) else @past_repair(from, way, room)
 }
 
 // In the newer run, a section that looks misread may be the cut piece with which a repair starts.
-fn Runs.past_older_slip(self, from: Pair, way: Int, room: Room) -> Pair? {
+fn Settler.past_older_slip(self, from: Pair, way: Int, room: Room) -> Pair? {
   pair = try @resumed_at(from.older + way, from, way, room)
   crossed = @newer.line.sections[min(from.newer, pair.newer)..max(from.newer, pair.newer)]
   if crossed.all(section => section.kind is :whole) { pair } else { none }
 }
 
 // Where whole sections go on in line with `from`, after a repair that kept the line's length.
-fn Runs.past_repair(self, from: Pair, way: Int, room: Room) -> Pair? {
+fn Settler.past_repair(self, from: Pair, way: Int, room: Room) -> Pair? {
   var older = from.older + way
   while room.before.older < older < room.after.older {
     expected = @older.line.welds[older].at + @shift(from)
@@ -67,13 +67,13 @@ fn Runs.past_repair(self, from: Pair, way: Int, room: Room) -> Pair? {
   none
 }
 
-fn Runs.leads_into_whole_sections(self, pair: Pair, way: Int) -> Bool {
+fn Settler.leads_into_whole_sections(self, pair: Pair, way: Int) -> Bool {
   behind = if way > 0 { 0 } else { 1 }
   @older.line.sections.get(pair.older - behind)?.kind == :whole
     and @newer.line.sections.get(pair.newer - behind)?.kind == :whole
     and @agrees(pair, Pair { older: pair.older + way, newer: pair.newer + way })
 }
 
-fn Runs.keeps_length(self, from: Pair, to: Pair) -> Bool {
+fn Settler.keeps_length(self, from: Pair, to: Pair) -> Bool {
   @older.line.is_in_line(min(from.older, to.older), @shift(to) - @shift(from))
 }
