@@ -2,6 +2,7 @@
 // suits most of the line, so a gap may cost it less than a few rough readings or missed welds do.
 import ../../alignment { Match, Odometry }
 import ../../tally { Weld }
+import ../direction { Direction }
 import ../lengths { lengths_agree }
 import ./links { Link, edge_size, links_between, original, scale_of, slip_window, usual_error }
 
@@ -27,9 +28,9 @@ pub fn mended(older: [Weld], newer: [Weld], matches: [Match], odometry: Odometry
   var all = List<Match>()
   for at in 0..=matches.size {
     var gap = Gap { before: matches.get(at - 1), after: matches.get(at) }
-    all.append(mender.weld_for_weld(gap) else mender.follow(gap, 1))
+    all.append(mender.weld_for_weld(gap) else mender.follow(gap, :forward))
     gap.before = all.last()
-    all.append(mender.follow(gap, -1).reversed())
+    all.append(mender.follow(gap, :back).reversed())
     if gap.after is some(pair) { all.push(pair) }
   }
 
@@ -47,9 +48,9 @@ fn Mender.has(self, gap: Gap, older: Int, newer: Int) -> Bool {
     and (gap.before?.newer else -1) < newer < (gap.after?.newer else @newer.size)
 }
 
-// The matches that follow from one side of a gap, going forward (1) or back (-1).
-fn Mender.follow(self, gap: Gap, way: Int) -> List<Match> {
-  (near, far) = if way > 0 { (gap.before, gap.after) } else { (gap.after, gap.before) }
+// The matches that follow from one side of a gap, going one way.
+fn Mender.follow(self, gap: Gap, way: Direction) -> List<Match> {
+  (near, far) = if way is :forward { (gap.before, gap.after) } else { (gap.after, gap.before) }
   var pairs = List<Match>()
   var from = near else return pairs
   while @next_link(from, way, gap) is some(link) {
@@ -68,8 +69,8 @@ fn Mender.follow(self, gap: Gap, way: Int) -> List<Match> {
 }
 
 // The link to the next two welds that aren't plainly apart, in the gap or at its far side.
-fn Mender.next_link(self, from: Match, way: Int, gap: Gap) -> Link? {
-  var older = from.older + way, newer = from.newer + way
+fn Mender.next_link(self, from: Match, way: Direction, gap: Gap) -> Link? {
+  var older = from.older + way.step, newer = from.newer + way.step
   for _ in 0..=max_missed {
     if @older.get(older) is none or @newer.get(newer) is none { break }
     link = Link(@older, @newer, from, Match { older, newer })
@@ -78,7 +79,7 @@ fn Mender.next_link(self, from: Match, way: Int, gap: Gap) -> Link? {
       return if is_inside { link } else { none }
     }
 
-    if link.older < link.newer { older += way } else { newer += way }
+    if link.older < link.newer { older += way.step } else { newer += way.step }
   }
 
   none
@@ -107,8 +108,9 @@ fn Mender.weld_for_weld(self, gap: Gap) -> List<Match>? {
     List.filled_by(welds, at => Match { older: from.older + at + 1, newer: from.newer + at + 1 })
   links = links_between(@older, @newer, [from] + pairs + [to])
   scale = @scale_at(from)
-  is_slip =
-    [1.0, -1.0].any(sign => links.sum(link => max(sign * link.excess(scale), 0.0)) <= @allowance)
+  too_long = links.sum(link => max(link.excess(scale), 0.0))
+  too_short = links.sum(link => max(-link.excess(scale), 0.0))
+  is_slip = min(too_long, too_short) <= @allowance
   is_close =
     links.size >= edge_size and links.all(link => link.error(scale) <= F64(@odometry.tolerance))
   if (is_close or is_slip) and links.all(link => @is_within_options(link)) { pairs } else { none }

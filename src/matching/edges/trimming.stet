@@ -3,6 +3,7 @@
 // closely as the rest of the line does.
 import ../../alignment { Match, Odometry }
 import ../../tally { Weld }
+import ../direction { Direction }
 import ./links { Link, edge_size, links_between, original, scale_of, slip_window, usual_error }
 
 // The slip is the median of this many stretches where some of them may be new joints.
@@ -50,8 +51,13 @@ fn Trimmer.doubtful_edges(self, older: Size, newer: Size) -> Set<Match> {
     (from, to) = (@links[start].from, @links[end - 1].to)
     has_edge_before = from.older > 0 and from.newer > 0
     has_edge_after = to.older < older - 1 and to.newer < newer - 1
-    first = if has_edge_before { start + @doubtful_count(start, end - start, 1) } else { start }
-    last = if has_edge_after { end - @doubtful_count(end - 1, end - first, -1) } else { end }
+    first = if has_edge_before {
+      start + @doubtful_count(start, end - start, :forward)
+    } else {
+      start
+    }
+
+    last = if has_edge_after { end - @doubtful_count(end - 1, end - first, :back) } else { end }
     for link in @links[start..first] { doubtful.add(link.from) }
     for link in @links[last..end] { doubtful.add(link.to) }
     if first == last {
@@ -75,8 +81,10 @@ fn Trimmer.moved_welds(self) -> Set<Match> {
     // The slip may change at this weld, so neither side's may explain it.
     scales = [before, after].filter(side => side.size >= edge_size).map(side => scale_of(side))
     if scales.is_empty() { continue }
-    has_moved = [1.0, -1.0].any(sign => {
-      scales.all(scale => @is_out(at - 1, -1, sign, scale) and @is_out(at, 1, -sign, scale))
+    has_moved = Direction.all.any(moved_to => {
+      scales.all(
+        scale => @is_out(at - 1, :back, moved_to, scale) and @is_out(at, :forward, moved_to, scale)
+      )
     })
 
     if not has_moved { continue }
@@ -88,33 +96,34 @@ fn Trimmer.moved_welds(self) -> Set<Match> {
   moved
 }
 
-// Whether the first one, two or three links from `first`, going forward (1) or back (-1), are
-// together too long in the newer run, or too short if `sign` is negative.
-fn Trimmer.is_out(self, first: Int, way: Int, sign: F64, scale: F64) -> Bool {
+// Whether the first one, two or three links from `first`, going one way from a weld, show that it
+// has moved. They're then too short in the newer run if it moved their way, and otherwise too long.
+fn Trimmer.is_out(self, first: Int, way: Direction, moved_to: Direction, scale: F64) -> Bool {
   var total = 0.0
-  for step in 0..edge_size {
-    link = @links.get(first + way * step) else break
-    total += sign * link.excess(scale)
+  for count in 0..edge_size {
+    link = @links.get(first + way.step * count) else break
+    total += if moved_to == way { -link.excess(scale) } else { link.excess(scale) }
     if total > @allowance { return true }
   }
 
   false
 }
 
-// How many of the `size` links from `edge` to take back, going forward (1) or back (-1).
-fn Trimmer.doubtful_count(self, edge: Int, size: Int, way: Int) -> Int {
-  outer = @beyond(edge, -way, edge_size)
+// How many of the `size` links from `edge` to take back, going one way.
+fn Trimmer.doubtful_count(self, edge: Int, size: Int, way: Direction) -> Int {
+  outer = @beyond(edge, way.opposite(), edge_size)
   is_near = outer.any(link => {
     (link.from.older - @links[edge].from.older).abs() <= short_gap + 1
   })
 
   var count = 0, next = 0
   while next < min(count + edge_size, size) {
-    at = edge + way * next
+    at = edge + way.step * next
     inner = @beyond(at, way, min(slip_window, size - next - 1))
     next += 1
     is_sound = if inner.size < edge_size {
-      @is_close(at, @beyond(at, way, slip_window)) or @is_close(at, @beyond(at, -way, slip_window))
+      @is_close(at, @beyond(at, way, slip_window))
+        or @is_close(at, @beyond(at, way.opposite(), slip_window))
     } else {
       @is_close(at, inner) or (is_near and @is_close(at, outer))
     }
@@ -126,8 +135,8 @@ fn Trimmer.doubtful_count(self, edge: Int, size: Int, way: Int) -> Int {
 }
 
 // Up to `count` links on one side of another.
-fn Trimmer.beyond(self, at: Int, way: Int, count: Int) -> [Link] {
-  if way > 0 { @links[at + 1..].first_items(count) } else { @links[..at].last_items(count) }
+fn Trimmer.beyond(self, at: Int, way: Direction, count: Int) -> [Link] {
+  if way is :forward { @links[at + 1..].first_items(count) } else { @links[..at].last_items(count) }
 }
 
 fn Trimmer.is_close(self, at: Int, others: [Link]) -> Bool {

@@ -76,8 +76,8 @@ fn Settler.anchor(self) -> Draft {
 
   // Long sections alone don't overrule the odometers, if missed welds would explain them.
   if not sighting.may_be_slip and @origin is some(pair) {
-    before = @walk(pair, -1, @whole()).last() else pair
-    after = @walk(pair, 1, @whole()).last() else pair
+    before = @walk(pair, :back, @whole()).last() else pair
+    after = @walk(pair, :forward, @whole()).last() else pair
     if (Room { before, after }).has(sighting.pair) { return unsettled }
   }
 
@@ -100,7 +100,7 @@ fn Settler.by_odometers(self) -> Pair? {
   for older, weld in @older.line.welds {
     newer = @newer.line.nearest(weld.reading, other => other.reading)
     pair = Pair { older, newer }
-    if not @leads_into_whole_sections(pair, 1) { continue }
+    if not @leads_into_whole_sections(pair, :forward) { continue }
     apart = (@newer.line.welds[newer].reading - weld.reading).abs()
     if 2.0 * apart <= @newer.line.welds[newer + 1].reading - @newer.line.welds[newer].reading {
       return pair
@@ -116,7 +116,7 @@ fn Settler.by_odometers(self) -> Pair? {
 fn Settler.best_landmark(self, room: Room, expected: F64) -> Sighting? {
   older = @older.between(room.before.older, room.after.older)
   newer = @newer.between(room.before.newer, room.after.newer)
-  starts = @shift(@bound(room, 1) else @starts())
+  starts = @shift(@bound(room, :forward) else @starts())
   var best: Sighting? = none, best_rank = (0.0, 0, 0.0), at = 0
   while at < older.size {
     landmark = older[at]
@@ -161,7 +161,9 @@ fn Settler.beside(self, landmark: Landmark, other: Landmark, room: Room) -> Pair
 // On how many sides the lengths agree for two sections. A repair's short pieces have others beside
 // them, which tells them from a lone short section of the same length.
 fn Settler.sides_agreeing(self, pair: Pair, room: Room) -> Int {
-  [1, -1].count(way => @next(pair, way, room) is some(to) and @next(to, way, room) is not none)
+  Direction.all.count(
+    way => @next(pair, way, room) is some(to) and @next(to, way, room) is not none
+  )
 }
 
 fn Settler.support(self, older: [Landmark], shift: F64) -> F64 {
@@ -216,7 +218,7 @@ fn Settler.evidence(self, pairs: [Pair]) -> F64 {
     }
 
     // A repair may have let in whole sections, unless the runs start and end together.
-    if not is_end_to_end and @next(from, 1, @whole()) != to { evidence -= repair_doubt }
+    if not is_end_to_end and @next(from, :forward, @whole()) != to { evidence -= repair_doubt }
 
     // A valve may lie before the first weld or after the last.
     first = if at == 1 { 0 } else { from.older }

@@ -26,8 +26,8 @@ fn Settler.without_new_pipe(self, pairs: [Pair]) -> List<Pair> {
 
       // The false pairs may have used welds that belong beside a cut piece.
       room = Room { before: kept[size - 1], after: to }
-      if crossing is :cut_piece { kept.append(@walk(to, -1, room).reversed()) }
-      if earlier is :cut_piece { kept.append(@walk(room.before, 1, room)) }
+      if crossing is :cut_piece { kept.append(@walk(to, :back, room).reversed()) }
+      if earlier is :cut_piece { kept.append(@walk(room.before, :forward, room)) }
     } else if crossing is not :plain {
       last = (crossing, kept.size)
     }
@@ -65,7 +65,7 @@ fn Settler.crossing(self, from: Pair, to: Pair) -> Crossing {
   newer = @newer.line.sections[from.newer..to.newer]
   has_valve = @newer.between(from.newer, to.newer).any(landmark => landmark.length is none)
   was_whole = older.all(section => section.kind is :whole)
-  agrees = @next(from, 1, @whole()) == to
+  agrees = @next(from, :forward, @whole()) == to
 
   // An odd section in the older run is a landmark if the runs agree, and may else have been cut
   // out.

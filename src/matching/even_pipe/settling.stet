@@ -3,6 +3,7 @@
 part anchoring, cut_ends, shifting, walking
 
 import ../../alignment { Match, Odometry }
+import ../direction { Direction }
 import ../lengths { lengths_agree }
 import ../pattern/search { Fit }
 import ../verdict { Basis, Proposal }
@@ -142,7 +143,7 @@ fn Settler.complete(self, edit draft: Draft) {
 fn Settler.guess_ends(self, edit draft: Draft, guesses: [Match]) {
   for room in @open_ends(draft.pairs) {
     if not @has_even_pipe(room) { continue }
-    way = if room.before == @whole().before { -1 } else { 1 }
+    way = if room.before == @whole().before { Direction.back } else { :forward }
     var left = copy room
     if @bound(room, way) is some(known) {
       is_confirmed = @sides_in_line(known, room) == 2
@@ -159,9 +160,9 @@ fn Settler.guess_ends(self, edit draft: Draft, guesses: [Match]) {
     // That the runs start or end together proves nothing, since either may have missed a weld
     // there.
     inside = guesses.map(pair => Pair.of_match(pair)).filter(pair => left.has(pair))
-    outermost = (if way < 0 { inside.first() } else { inside.last() }) else continue
+    outermost = (if way is :back { inside.first() } else { inside.last() }) else continue
     draft.pairs.push(outermost)
-    fits_odometers = way < 0 and @origin is some(origin) and @is_within_slip(outermost, origin)
+    fits_odometers = way is :back and @origin is some(origin) and @is_within_slip(outermost, origin)
     if not fits_odometers { draft.has_guess = true }
   }
 
@@ -175,7 +176,7 @@ fn Settler.fill(self, room: Room, edit draft: Draft) -> List<Room> {
   // Where the lengths agree, it takes two landmarks to shift the pipe, as each run may have missed
   // a valve. Beyond that, one will do.
   for (is_wary, needed) in [(true, 2.0), (false, 0.0)] {
-    for way in [1, -1] {
+    for way in Direction.all {
       from = @bound(left, way) else continue
       walked = @walk(from, way, left)
       left.advance(
@@ -185,7 +186,7 @@ fn Settler.fill(self, room: Room, edit draft: Draft) -> List<Room> {
       )
     }
 
-    known = @bound(left, 1) else @bound(left, -1) else panic("a room has a matched bound")
+    known = @bound(left, :forward) else @bound(left, :back) else panic("a room has a matched bound")
     sighting = @best_landmark(left, @shift(known)) else continue
     if sighting.support < needed { continue }
     ruling = @ruling(sighting, left)
@@ -197,13 +198,18 @@ fn Settler.fill(self, room: Room, edit draft: Draft) -> List<Room> {
   }
 
   // No landmark is left, so the line is taken to have kept its length if it can have.
-  for way in [1, -1] {
+  for way in Direction.all {
     while @bound(left, way) is some(from) and @past_break(from, way, left) is some(pair) {
       // Several sections may hide whole ones that were let in, unless the far side is in line too.
-      is_one_section = pair == (Pair { older: from.older + way, newer: from.newer + way })
+      is_one_section = pair == (Pair { older: from.older + way.step, newer: from.newer + way.step })
       if not is_one_section and @sides_in_line(pair, left) < 2 { draft.has_guess = true }
-      skipped = if way > 0 { Room { ..left, after: pair } } else { Room { ..left, before: pair } }
-      draft.pairs.append(@walk(pair, -way, skipped))
+      skipped = if way is :forward {
+        Room { ..left, after: pair }
+      } else {
+        Room { ..left, before: pair }
+      }
+
+      draft.pairs.append(@walk(pair, way.opposite(), skipped))
       left.advance(way, [pair] + @walk(pair, way, left), edit draft.pairs)
     }
   }
@@ -211,14 +217,14 @@ fn Settler.fill(self, room: Room, edit draft: Draft) -> List<Room> {
   []
 }
 
-// The match from which a room is entered, going forward (1) or back (-1).
-fn Settler.bound(self, room: Room, way: Int) -> Pair? {
-  pair = if way > 0 { room.before } else { room.after }
+// The match from which a room is entered when going one way.
+fn Settler.bound(self, room: Room, way: Direction) -> Pair? {
+  pair = if way is :forward { room.before } else { room.after }
   if @whole().has(pair) { pair } else { none }
 }
 
-fn Room.advance(edit self, way: Int, matched: [Pair], edit pairs: List<Pair>) {
+fn Room.advance(edit self, way: Direction, matched: [Pair], edit pairs: List<Pair>) {
   last = matched.last() else return
-  if way > 0 { @before = last } else { @after = last }
+  if way is :forward { @before = last } else { @after = last }
   pairs.extend(matched)
 }

@@ -24,7 +24,7 @@ data Ruling { is_taken: Bool, is_guess: Bool }
 
 // The other choice is that the pipe goes on in line with a match that bounds the room.
 fn Settler.ruling(self, sighting: Sighting, room: Room) -> Ruling {
-  bounds = [1, -1].filter_map(way => @bound(room, way))
+  bounds = Direction.all.filter_map(way => @bound(room, way))
   if bounds.any(bound => @is_within_slip(sighting.pair, bound)) {
     return Ruling { is_taken: true, is_guess: false }
   }
@@ -37,7 +37,7 @@ fn Settler.ruling(self, sighting: Sighting, room: Room) -> Ruling {
   }
 
   if is_contradicted { return Ruling { is_taken: false, is_guess: false } }
-  may_keep_length = [1, -1].any(way => {
+  may_keep_length = Direction.all.any(way => {
     @bound(room, way) is some(from)
       and (@is_sudden_slip(from, way, room) or @past_repair(from, way, room) is not none)
   })
@@ -51,9 +51,14 @@ fn Settler.ruling(self, sighting: Sighting, room: Room) -> Ruling {
 // How many of a room's two sides a pair is in line with. Where a side is open, that's the place at
 // which the runs start or end, or at which their odometers agree.
 fn Settler.sides_in_line(self, pair: Pair, room: Room) -> Int {
-  starts: List<Pair?> = if @bound(room, 1) is some(bound) { [bound] } else { [@starts(), @origin] }
+  starts: List<Pair?> = if @bound(room, :forward) is some(bound) {
+    [bound]
+  } else {
+    [@starts(), @origin]
+  }
+
   fits_before = starts.any(start => start is some(other) and @is_within_slip(pair, other))
-  fits_after = @is_within_slip(pair, @bound(room, -1) else @ends())
+  fits_after = @is_within_slip(pair, @bound(room, :back) else @ends())
   [fits_before, fits_after].count(fits => fits)
 }
 
@@ -65,15 +70,15 @@ fn Settler.is_within_slip(self, a: Pair, b: Pair) -> Bool {
 
 // Whether whole sections go on just beyond a match, as they would after one that was misread. That
 // one may be joined to the next by a missed weld.
-fn Settler.is_sudden_slip(self, from: Pair, way: Int, room: Room) -> Bool {
-  [1, 2].any(sections => @resumed_at(from.older + way * sections, from, way, room) is not none)
+fn Settler.is_sudden_slip(self, from: Pair, way: Direction, room: Room) -> Bool {
+  [1, 2].any(sections => @resumed_at(from.older + way.step * sections, from, way, room) is not none)
 }
 
-fn Settler.furthest_within_slip(self, from: Pair, way: Int, room: Room) -> Pair? {
-  var older = if way > 0 { room.after.older - 1 } else { room.before.older + 1 }
+fn Settler.furthest_within_slip(self, from: Pair, way: Direction, room: Room) -> Pair? {
+  var older = if way is :forward { room.after.older - 1 } else { room.before.older + 1 }
   while older != from.older {
-    if @resumed_at(older, from, -way, room) is some(pair) { return pair }
-    older -= way
+    if @resumed_at(older, from, way.opposite(), room) is some(pair) { return pair }
+    older -= way.step
   }
 
   none
@@ -81,7 +86,7 @@ fn Settler.furthest_within_slip(self, from: Pair, way: Int, room: Room) -> Pair?
 
 // An older weld's partner, if they're within a slip of `known` and whole sections lead on from
 // them.
-fn Settler.resumed_at(self, older: Int, known: Pair, way: Int, room: Room) -> Pair? {
+fn Settler.resumed_at(self, older: Int, known: Pair, way: Direction, room: Room) -> Pair? {
   expected = (try @older.line.welds.get(older)).at + @shift(known)
   pair = Pair { older, newer: @newer.line.nearest(expected, weld => weld.at) }
   is_resumed =

@@ -1,8 +1,8 @@
-// Follows two runs from a pair of welds, forward if `way` is 1 and back if it's -1.
+// Follows two runs from a pair of welds, in either direction.
 part of settling
 
 // The matches beyond `start`, for as long as the lengths agree.
-fn Settler.walk(self, start: Pair, way: Int, room: Room) -> List<Pair> {
+fn Settler.walk(self, start: Pair, way: Direction, room: Room) -> List<Pair> {
   var pairs = List<Pair>(), from = start
   while @next(from, way, room) is some(to) {
     pairs.push(to)
@@ -14,17 +14,16 @@ fn Settler.walk(self, start: Pair, way: Int, room: Room) -> List<Pair> {
 
 // A weld may be passed over only where the other run has a long section, as it would if it had
 // missed that weld.
-fn Settler.next(self, from: Pair, way: Int, room: Room) -> Pair? {
-  var to = Pair { older: from.older + way, newer: from.newer + way }
-  behind = if way > 0 { 1 } else { 0 }
+fn Settler.next(self, from: Pair, way: Direction, room: Room) -> Pair? {
+  var to = Pair { older: from.older + way.step, newer: from.newer + way.step }
   while room.has(to) {
     if @agrees(from, to) { return to }
-    if (@shift(to) - @shift(from)) * F64(way) > 0.0 {
-      if not @newer.line.is_long(to.newer - behind) { break }
-      to.older += way
+    if (@shift(to) - @shift(from)) * F64(way.step) > 0.0 {
+      if not @newer.line.is_long(way.opposite().section_from(to.newer)) { break }
+      to.older += way.step
     } else {
-      if not @older.line.is_long(to.older - behind) { break }
-      to.newer += way
+      if not @older.line.is_long(way.opposite().section_from(to.older)) { break }
+      to.newer += way.step
     }
   }
 
@@ -40,20 +39,20 @@ fn Settler.agrees(self, from: Pair, to: Pair) -> Bool {
     and (@shift(to) - @shift(from)).abs() < usual / 4.0
 }
 
-fn Settler.past_break(self, from: Pair, way: Int, room: Room) -> Pair? {
+fn Settler.past_break(self, from: Pair, way: Direction, room: Room) -> Pair? {
   @past_older_slip(from, way, room) else @past_repair(from, way, room)
 }
 
 // In the newer run, a section that looks misread may be the cut piece with which a repair starts.
-fn Settler.past_older_slip(self, from: Pair, way: Int, room: Room) -> Pair? {
-  pair = try @resumed_at(from.older + way, from, way, room)
+fn Settler.past_older_slip(self, from: Pair, way: Direction, room: Room) -> Pair? {
+  pair = try @resumed_at(from.older + way.step, from, way, room)
   crossed = @newer.line.sections[min(from.newer, pair.newer)..max(from.newer, pair.newer)]
   if crossed.all(section => section.kind is :whole) { pair } else { none }
 }
 
 // Where whole sections go on in line with `from`, after a repair that kept the line's length.
-fn Settler.past_repair(self, from: Pair, way: Int, room: Room) -> Pair? {
-  var older = from.older + way
+fn Settler.past_repair(self, from: Pair, way: Direction, room: Room) -> Pair? {
+  var older = from.older + way.step
   while room.before.older < older < room.after.older {
     expected = @older.line.welds[older].at + @shift(from)
     pair = Pair { older, newer: @newer.line.nearest(expected, weld => weld.at) }
@@ -61,17 +60,16 @@ fn Settler.past_repair(self, from: Pair, way: Int, room: Room) -> Pair? {
       return pair
     }
 
-    older += way
+    older += way.step
   }
 
   none
 }
 
-fn Settler.leads_into_whole_sections(self, pair: Pair, way: Int) -> Bool {
-  behind = if way > 0 { 0 } else { 1 }
-  @older.line.sections.get(pair.older - behind)?.kind == :whole
-    and @newer.line.sections.get(pair.newer - behind)?.kind == :whole
-    and @agrees(pair, Pair { older: pair.older + way, newer: pair.newer + way })
+fn Settler.leads_into_whole_sections(self, pair: Pair, way: Direction) -> Bool {
+  @older.line.sections.get(way.section_from(pair.older))?.kind == :whole
+    and @newer.line.sections.get(way.section_from(pair.newer))?.kind == :whole
+    and @agrees(pair, Pair { older: pair.older + way.step, newer: pair.newer + way.step })
 }
 
 fn Settler.keeps_length(self, from: Pair, to: Pair) -> Bool {
