@@ -26,10 +26,6 @@ pub fn Link.excess(self, scale: F64) -> F64 { @newer - scale * @older }
 
 pub fn Link.error(self, scale: F64) -> F64 { @excess(scale).abs() }
 
-pub fn Link.is_one_section(self) -> Bool {
-  (@to.older - @from.older).abs() == 1 and (@to.newer - @from.newer).abs() == 1
-}
-
 pub fn scale_of(links: [Link]) -> F64 { median(links.map(link => link.newer / link.older)) }
 
 pub fn links_between(older: [Weld], newer: [Weld], matches: [Match]) -> List<Link> {

@@ -3,6 +3,7 @@
 import ../../alignment { Match, Odometry }
 import ../../tally { Weld }
 import ../direction { Direction }
+import ../gaps { Gap, are_neighbours }
 import ../lengths { lengths_agree }
 import ./links { Link, edge_size, links_between, original, scale_of, slip_window, usual_error }
 
@@ -26,41 +27,30 @@ pub fn mended(older: [Weld], newer: [Weld], matches: [Match], odometry: Odometry
   if usual_error(links) is some(usual) { allowance = max(allowance, mending_leeway * usual) }
   mender = Mender { older, newer, odometry, links, allowance }
   var all = List<Match>()
-  for at in 0..=matches.size {
-    var gap = Gap { before: matches.get(at - 1), after: matches.get(at) }
+  for gap in Gap.whole(older.size, newer.size).split(matches) {
     all.append(mender.weld_for_weld(gap) else mender.follow(gap, :forward))
-    gap.before = all.last()
-    all.append(mender.follow(gap, :back).reversed())
+    all.append(mender.follow(Gap { ..gap, before: all.last() }, :back).reversed())
     if gap.after is some(pair) { all.push(pair) }
   }
 
   all
 }
 
-// The welds between two successive matches. At an end of the alignment, one of those is none.
-data Gap { before: Match?, after: Match? }
-
 // `links` are those in original pipe, and `allowance` is how far another may be out.
 type Mender { older: [Weld], newer: [Weld], odometry: Odometry, links: [Link], allowance: F64 }
 
-fn Mender.has(self, gap: Gap, older: Int, newer: Int) -> Bool {
-  (gap.before?.older else -1) < older < (gap.after?.older else @older.size)
-    and (gap.before?.newer else -1) < newer < (gap.after?.newer else @newer.size)
-}
-
 // The matches that follow from one side of a gap, going one way.
 fn Mender.follow(self, gap: Gap, way: Direction) -> List<Match> {
-  (near, far) = if way is :forward { (gap.before, gap.after) } else { (gap.after, gap.before) }
   var pairs = List<Match>()
-  var from = near else return pairs
+  var from = gap.entry(way) else return pairs
   while @next_link(from, way, gap) is some(link) {
     // A whole joint that doesn't agree may be one of a row of new ones, and so may those before it.
     if not @agrees_well(link) {
-      if link.is_one_section() { pairs.truncate(max(pairs.size - edge_size, 0)) }
+      if are_neighbours(link.from, link.to) { pairs.truncate(max(pairs.size - edge_size, 0)) }
       break
     }
 
-    if link.to == far { break }
+    if link.to == gap.entry(way.opposite()) { break }
     pairs.push(link.to)
     from = link.to
   }
@@ -75,7 +65,7 @@ fn Mender.next_link(self, from: Match, way: Direction, gap: Gap) -> Link? {
     if @older.get(older) is none or @newer.get(newer) is none { break }
     link = Link(@older, @newer, from, Match { older, newer })
     if link.error(1.0) <= max(plainly_apart * link.older, @allowance) {
-      is_inside = @has(gap, older, newer) or link.to == gap.before or link.to == gap.after
+      is_inside = gap.has(link.to) or link.to == gap.before or link.to == gap.after
       return if is_inside { link } else { none }
     }
 
