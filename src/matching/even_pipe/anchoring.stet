@@ -78,13 +78,13 @@ fn Settler.anchor(self) -> Draft {
   if not sighting.may_be_slip and @origin is some(pair) {
     before = @walk(pair, :back, @whole()).last() else pair
     after = @walk(pair, :forward, @whole()).last() else pair
-    if (Room { before, after }).has(sighting.pair) { return unsettled }
+    if (Gap { ..@whole(), before, after }).has(sighting.pair) { return unsettled }
   }
 
   // What may be two slips doesn't part runs that start and end together.
   sides = @sides_in_line(sighting.pair, @whole())
   if sighting.may_be_slip and sides < 2 {
-    others: List<Pair?> = [@origin, @starts()]
+    others: List<Match?> = [@origin, @starts()]
     for other in others {
       if other is some(pair) and @sides_in_line(pair, @whole()) == 2 {
         return Draft { pairs: [pair], has_guess: true }
@@ -96,10 +96,10 @@ fn Settler.anchor(self) -> Draft {
 }
 
 // The first whole sections that the odometers put within half a section of each other.
-fn Settler.by_odometers(self) -> Pair? {
+fn Settler.by_odometers(self) -> Match? {
   for older, weld in @older.line.welds {
     newer = @newer.line.nearest(weld.reading, other => other.reading)
-    pair = Pair { older, newer }
+    pair = Match { older, newer }
     if not @leads_into_whole_sections(pair, :forward) { continue }
     apart = (@newer.line.welds[newer].reading - weld.reading).abs()
     if 2.0 * apart <= @newer.line.welds[newer + 1].reading - @newer.line.welds[newer].reading {
@@ -112,11 +112,12 @@ fn Settler.by_odometers(self) -> Pair? {
 
 // A pair of welds beside the landmark that the most others confirm, and their total weight. To lie
 // at the `expected` shift is worth one more. A tie goes to the nearest to that, or to the shift at
-// which the room starts, since two runs often start at one place whatever their odometers say.
-fn Settler.best_landmark(self, room: Room, expected: F64) -> Sighting? {
-  older = @older.between(room.before.older, room.after.older)
-  newer = @newer.between(room.before.newer, room.after.newer)
-  starts = @shift(@bound(room, :forward) else @starts())
+// which the gap starts, since two runs often start at one place whatever their odometers say.
+fn Settler.best_landmark(self, gap: Gap, expected: F64) -> Sighting? {
+  (first, last) = @bounds(gap)
+  older = @older.between(first.older, last.older)
+  newer = @newer.between(first.newer, last.newer)
+  starts = @shift(first)
   var best: Sighting? = none, best_rank = (0.0, 0, 0.0), at = 0
   while at < older.size {
     landmark = older[at]
@@ -127,10 +128,10 @@ fn Settler.best_landmark(self, room: Room, expected: F64) -> Sighting? {
       apart = min((shift - expected).abs(), (shift - starts).abs() + @older.line.length(0))
       could_win = (max_support + bonus, 2, -apart) > best_rank
       if not could_win { continue }
-      pair = @beside(landmark, other, room) else continue
+      pair = @beside(landmark, other, gap) else continue
       support = @support(older[at..], shift)
       sighting = Sighting { pair, support, may_be_slip: @older.may_be_slip(landmark) }
-      rank = (sighting.weight() + bonus, @sides_agreeing(pair, room), -apart)
+      rank = (sighting.weight() + bonus, @sides_agreeing(pair, gap), -apart)
       if rank > best_rank {
         best = sighting
         best_rank = rank
@@ -144,13 +145,13 @@ fn Settler.best_landmark(self, room: Room, expected: F64) -> Sighting? {
 }
 
 // Two welds near a pair of landmarks that are in line if the landmarks are.
-fn Settler.beside(self, landmark: Landmark, other: Landmark, room: Room) -> Pair? {
+fn Settler.beside(self, landmark: Landmark, other: Landmark, gap: Gap) -> Match? {
   shift = other.at - landmark.at
   opposite = @older.line.nearest(@newer.line.welds[other.section].at - shift, weld => weld.at)
   for older in [landmark.section, landmark.section + 1, opposite] {
     newer = @newer.line.nearest(@older.line.welds[older].at + shift, weld => weld.at)
-    pair = Pair { older, newer }
-    if room.has(pair) and @older.line.is_in_line(landmark.section, @shift(pair) - shift) {
+    pair = Match { older, newer }
+    if gap.has(pair) and @older.line.is_in_line(landmark.section, @shift(pair) - shift) {
       return pair
     }
   }
@@ -160,10 +161,8 @@ fn Settler.beside(self, landmark: Landmark, other: Landmark, room: Room) -> Pair
 
 // On how many sides the lengths agree for two sections. A repair's short pieces have others beside
 // them, which tells them from a lone short section of the same length.
-fn Settler.sides_agreeing(self, pair: Pair, room: Room) -> Int {
-  Direction.all.count(
-    way => @next(pair, way, room) is some(to) and @next(to, way, room) is not none
-  )
+fn Settler.sides_agreeing(self, pair: Match, gap: Gap) -> Int {
+  Direction.all.count(way => @next(pair, way, gap) is some(to) and @next(to, way, gap) is not none)
 }
 
 fn Settler.support(self, older: [Landmark], shift: F64) -> F64 {
@@ -184,7 +183,7 @@ fn Settler.support(self, older: [Landmark], shift: F64) -> F64 {
 
 // A walk from `start` is in doubt from the first valve that only one run saw, unless both saw a
 // landmark after that.
-fn Settler.beyond_doubt(self, start: Pair, walked: [Pair]) -> [Pair] {
+fn Settler.beyond_doubt(self, start: Match, walked: [Match]) -> [Match] {
   var end = walked.size
   for at, to in reverse walked {
     from = walked.get(at - 1) else start
@@ -197,7 +196,7 @@ fn Settler.beyond_doubt(self, start: Pair, walked: [Pair]) -> [Pair] {
 }
 
 // The valves between two matches that only one run saw.
-fn Settler.lone_valves(self, a: Pair, b: Pair) -> Int {
+fn Settler.lone_valves(self, a: Match, b: Match) -> Int {
   older = @older.between(min(a.older, b.older), max(a.older, b.older))
   newer = @newer.between(min(a.newer, b.newer), max(a.newer, b.newer))
   older.count(own => own.length is none and not @newer.saw(own, @shift(a)))
@@ -206,7 +205,7 @@ fn Settler.lone_valves(self, a: Pair, b: Pair) -> Int {
 
 // Any two lines have a landmark or two that look alike, but they can only be brought together by
 // changes of length.
-fn Settler.evidence(self, pairs: [Pair]) -> F64 {
+fn Settler.evidence(self, pairs: [Match]) -> F64 {
   last_pair = pairs.last() else return 0.0
   is_end_to_end = pairs[0] == @starts() and last_pair == @ends()
   var evidence = -repair_doubt * F64(@open_ends(pairs).size), by_odd_sections = 0.0
@@ -223,12 +222,11 @@ fn Settler.evidence(self, pairs: [Pair]) -> F64 {
     // A valve may lie before the first weld or after the last.
     first = if at == 1 { 0 } else { from.older }
     last = if at == pairs.size - 1 { @older.line.welds.size } else { to.older }
-    is_one_section = to == (Pair { older: from.older + 1, newer: from.newer + 1 })
     for landmark in @older.between(first, last) {
       if @newer.saw(landmark, @shift(from)) {
         evidence += landmark.weight
         if landmark.length is not none { by_odd_sections += landmark.weight }
-      } else if landmark.length is not none and is_one_section {
+      } else if landmark.length is not none and are_neighbours(from, to) {
         evidence -= lone_landmark_doubt
       }
     }
@@ -242,7 +240,7 @@ fn Settler.evidence(self, pairs: [Pair]) -> F64 {
 }
 
 // How many odd sections the newer run has before the older one starts, or after it ends.
-fn Settler.odd_beyond_older(self, first: Pair, last: Pair) -> Int {
+fn Settler.odd_beyond_older(self, first: Match, last: Match) -> Int {
   end = @ends()
   before = @newer.between(0, first.newer - first.older)
   after = @newer.between(min(last.newer + end.older - last.older, end.newer), end.newer)

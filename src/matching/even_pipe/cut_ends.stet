@@ -13,8 +13,8 @@ type Crossing =
   | other
 
 // Takes out the pairs between a nearly whole piece and the one that may be the repair's other end.
-fn Settler.without_new_pipe(self, pairs: [Pair]) -> List<Pair> {
-  var kept = List<Pair>(), last: (Crossing, Size)? = none
+fn Settler.without_new_pipe(self, pairs: [Match]) -> List<Match> {
+  var kept = List<Match>(), last: (Crossing, Size)? = none
   for at, to in pairs {
     crossing: Crossing = if at == 0 { :other } else { @crossing(pairs[at - 1], to) }
     if last is some((earlier, size))
@@ -25,9 +25,10 @@ fn Settler.without_new_pipe(self, pairs: [Pair]) -> List<Pair> {
       last = none
 
       // The false pairs may have used welds that belong beside a cut piece.
-      room = Room { before: kept[size - 1], after: to }
-      if crossing is :cut_piece { kept.append(@walk(to, :back, room).reversed()) }
-      if earlier is :cut_piece { kept.append(@walk(room.before, :forward, room)) }
+      from = kept[size - 1]
+      gap = Gap { ..@whole(), before: from, after: to }
+      if crossing is :cut_piece { kept.append(@walk(to, :back, gap).reversed()) }
+      if earlier is :cut_piece { kept.append(@walk(from, :forward, gap)) }
     } else if crossing is not :plain {
       last = (crossing, kept.size)
     }
@@ -43,9 +44,9 @@ fn Settler.are_ends_of_repair(
   self,
   first: Crossing,
   second: Crossing,
-  from: Pair,
-  inside: Pair,
-  to: Pair,
+  from: Match,
+  inside: Match,
+  to: Match,
 ) -> Bool {
   match (first, second) {
     (:cut_piece, :near_piece) | (:near_piece, :cut_piece) => true
@@ -60,7 +61,7 @@ fn Settler.are_ends_of_repair(
   }
 }
 
-fn Settler.crossing(self, from: Pair, to: Pair) -> Crossing {
+fn Settler.crossing(self, from: Match, to: Match) -> Crossing {
   older = @older.line.sections[from.older..to.older]
   newer = @newer.line.sections[from.newer..to.newer]
   has_valve = @newer.between(from.newer, to.newer).any(landmark => landmark.length is none)

@@ -4,6 +4,7 @@ part anchoring, cut_ends, shifting, walking
 
 import ../../alignment { Match, Odometry }
 import ../direction { Direction }
+import ../gaps { Gap, are_neighbours }
 import ../lengths { lengths_agree }
 import ../pattern/search { Fit }
 import ../verdict { Basis, Proposal }
@@ -38,7 +39,7 @@ pub fn settle(
 
   var draft = if anchors.is_empty() { settler.anchor() } else { Draft { pairs: anchors } }
   settler.complete(edit draft)
-  if settler.open_ends(draft.pairs).any(room => settler.has_even_pipe(room)) {
+  if settler.open_ends(draft.pairs).any(gap => settler.has_even_pipe(gap)) {
     settler.guess_ends(edit draft, search().matches)
   }
 
@@ -57,23 +58,18 @@ table basis_of(is_beyond_chance: Bool, has_guess: Bool) -> Basis {
   false | _     => :chance
 }
 
-// A weld of each Line. The bounds of a Room may lie one beyond the ends.
-data Pair { older: Int, newer: Int }
+// The pairs so far, and whether any of them could as well have been placed another way.
+data Draft { pairs: List<Match>, has_guess: Bool = false }
 
-fn Pair.of_match(pair: Match) -> Pair { Pair { older: pair.older, newer: pair.newer } }
-
-// The welds between two pairs, which are still to be matched.
-data Room { before: Pair, after: Pair }
-
-fn Room.has(self, pair: Pair) -> Bool {
-  @before.older < pair.older < @after.older and @before.newer < pair.newer < @after.newer
+// Adds matches that lead one way into a gap, which is left as what lies beyond them.
+fn Draft.advance(edit self, edit gap: Gap, way: Direction, matched: [Match]) {
+  gap = gap.beyond(matched.last() else return, way)
+  @pairs.extend(matched)
 }
 
-// The pairs so far, and whether any of them could as well have been placed another way.
-data Draft { pairs: List<Pair>, has_guess: Bool = false }
-
-// `origin` is where the odometers put the runs together.
-type Settler { older: MarkedLine, newer: MarkedLine, odometry: Odometry, origin: Pair? = none }
+// Its matches are between the two Lines, and so count the welds that were put back. `origin` is
+// where the odometers put the runs together.
+type Settler { older: MarkedLine, newer: MarkedLine, odometry: Odometry, origin: Match? = none }
 
 fn Settler.new(older: Line, newer: Line, odometry: Odometry) -> Settler {
   var settler = Settler { older: MarkedLine(older), newer: MarkedLine(newer), odometry }
@@ -81,44 +77,39 @@ fn Settler.new(older: Line, newer: Line, odometry: Odometry) -> Settler {
   settler
 }
 
-fn Settler.starts(self) -> Pair { Pair { older: 0, newer: 0 } }
+fn Settler.starts(self) -> Match { Match { older: 0, newer: 0 } }
 
-fn Settler.ends(self) -> Pair {
-  Pair { older: @older.line.welds.size - 1, newer: @newer.line.welds.size - 1 }
+fn Settler.ends(self) -> Match {
+  Match { older: @older.line.welds.size - 1, newer: @newer.line.welds.size - 1 }
 }
 
-fn Settler.whole(self) -> Room {
-  Room {
-    before: Pair { older: -1, newer: -1 },
-    after: Pair { older: @older.line.welds.size, newer: @newer.line.welds.size },
-  }
-}
-
-fn Settler.rooms(self, pairs: [Pair]) -> List<Room> {
-  bounds = [@whole().before] + pairs + [@whole().after]
-  List.filled_by(bounds.size - 1, at => Room { before: bounds[at], after: bounds[at + 1] })
-}
+fn Settler.whole(self) -> Gap { Gap.whole(@older.line.welds.size, @newer.line.welds.size) }
 
 // What lies before the first pair and after the last, where both runs go on.
-fn Settler.open_ends(self, pairs: [Pair]) -> List<Room> {
-  @rooms(pairs).filter(room => {
-    (room.before == @whole().before or room.after == @whole().after)
-      and room.has(Pair { older: room.before.older + 1, newer: room.before.newer + 1 })
-  })
+fn Settler.open_ends(self, pairs: [Match]) -> List<Gap> {
+  @whole()
+    .split(pairs)
+    .filter(gap => (gap.before is none or gap.after is none) and gap.has_welds_in_both())
 }
 
-fn Settler.has_even_pipe(self, room: Room) -> Bool {
-  @older.line.has_even_pipe(room.before.older, room.after.older)
-    or @newer.line.has_even_pipe(room.before.newer, room.after.newer)
+// The welds at the two ends of a gap's pipe.
+fn Settler.bounds(self, gap: Gap) -> (Match, Match) {
+  (gap.before else @starts(), gap.after else @ends())
+}
+
+fn Settler.has_even_pipe(self, gap: Gap) -> Bool {
+  (first, last) = @bounds(gap)
+  @older.line.has_even_pipe(first.older, last.older)
+    or @newer.line.has_even_pipe(first.newer, last.newer)
 }
 
 // How much greater the newer run's distances are at a pair. It only changes with the line's length.
-fn Settler.shift(self, pair: Pair) -> F64 {
+fn Settler.shift(self, pair: Match) -> F64 {
   @newer.line.welds[pair.newer].at - @older.line.welds[pair.older].at
 }
 
-fn Settler.in_patterned_pipe(self, matches: [Match]) -> List<Pair> {
-  pairs = matches.map(pair => Pair.of_match(pair)).filter(pair => {
+fn Settler.in_patterned_pipe(self, matches: [Match]) -> List<Match> {
+  pairs = matches.filter(pair => {
     not @older.line.has_even_pipe(pair.older - 1, pair.older + 1)
       and not @newer.line.has_even_pipe(pair.newer - 1, pair.newer + 1)
   })
@@ -130,9 +121,9 @@ fn Settler.in_patterned_pipe(self, matches: [Match]) -> List<Pair> {
 fn Settler.complete(self, edit draft: Draft) {
   if draft.pairs.is_empty() { return }
   draft.pairs.sort_by(pair => pair.older)
-  var rooms = @rooms(draft.pairs)
-  while rooms.pop() is some(room) {
-    if @has_even_pipe(room) { rooms.append(@fill(room, edit draft)) }
+  var unfilled = @whole().split(draft.pairs)
+  while unfilled.pop() is some(gap) {
+    if @has_even_pipe(gap) { unfilled.append(@fill(gap, edit draft)) }
   }
 
   draft.pairs.sort_by(pair => pair.older)
@@ -141,15 +132,15 @@ fn Settler.complete(self, edit draft: Draft) {
 // Beyond a change of length, nothing settles even pipe without a landmark. So a pair is guessed at
 // the far end, and followed back to the change.
 fn Settler.guess_ends(self, edit draft: Draft, guesses: [Match]) {
-  for room in @open_ends(draft.pairs) {
-    if not @has_even_pipe(room) { continue }
-    way = if room.before == @whole().before { Direction.back } else { :forward }
-    var left = copy room
-    if @bound(room, way) is some(known) {
-      is_confirmed = @sides_in_line(known, room) == 2
-      if (is_confirmed or @is_sudden_slip(known, way, room))
-          and @furthest_within_slip(known, way, room) is some(pair) {
-        left.advance(way, [pair], edit draft.pairs)
+  for gap in @open_ends(draft.pairs) {
+    if not @has_even_pipe(gap) { continue }
+    way = if gap.before is none { Direction.back } else { :forward }
+    var left = copy gap
+    if gap.entry(way) is some(known) {
+      is_confirmed = @sides_in_line(known, gap) == 2
+      if (is_confirmed or @is_sudden_slip(known, way, gap))
+          and @furthest_within_slip(known, way, gap) is some(pair) {
+        draft.advance(edit left, way, [pair])
         if is_confirmed { continue }
 
         // It may have been a repair's first piece, so there may be more pipe beyond.
@@ -159,7 +150,7 @@ fn Settler.guess_ends(self, edit draft: Draft, guesses: [Match]) {
 
     // That the runs start or end together proves nothing, since either may have missed a weld
     // there.
-    inside = guesses.map(pair => Pair.of_match(pair)).filter(pair => left.has(pair))
+    inside = guesses.filter(pair => left.has(pair))
     outermost = (if way is :back { inside.first() } else { inside.last() }) else continue
     draft.pairs.push(outermost)
     fits_odometers = way is :back and @origin is some(origin) and @is_within_slip(outermost, origin)
@@ -169,62 +160,42 @@ fn Settler.guess_ends(self, edit draft: Draft, guesses: [Match]) {
   @complete(edit draft)
 }
 
-// Adds matches to the draft, and returns the parts of the room that need another look.
-fn Settler.fill(self, room: Room, edit draft: Draft) -> List<Room> {
-  var left = copy room
+// Adds matches to the draft, and returns the parts of the gap that need another look.
+fn Settler.fill(self, gap: Gap, edit draft: Draft) -> List<Gap> {
+  var left = copy gap
 
   // Where the lengths agree, it takes two landmarks to shift the pipe, as each run may have missed
   // a valve. Beyond that, one will do.
   for (is_wary, needed) in [(true, 2.0), (false, 0.0)] {
     for way in Direction.all {
-      from = @bound(left, way) else continue
+      from = left.entry(way) else continue
       walked = @walk(from, way, left)
-      left.advance(
-        way,
-        if is_wary { @beyond_doubt(from, walked) } else { walked[..] },
-        edit draft.pairs,
-      )
+      draft.advance(edit left, way, if is_wary { @beyond_doubt(from, walked) } else { walked[..] })
     }
 
-    known = @bound(left, :forward) else @bound(left, :back) else panic("a room has a matched bound")
+    known = left.before else left.after else panic("a gap has a matched bound")
     sighting = @best_landmark(left, @shift(known)) else continue
     if sighting.support < needed { continue }
     ruling = @ruling(sighting, left)
     if ruling.is_guess { draft.has_guess = true }
     if ruling.is_taken {
       draft.pairs.push(sighting.pair)
-      return [Room { ..left, after: sighting.pair }, Room { ..left, before: sighting.pair }]
+      return left.split([sighting.pair])
     }
   }
 
   // No landmark is left, so the line is taken to have kept its length if it can have.
   for way in Direction.all {
-    while @bound(left, way) is some(from) and @past_break(from, way, left) is some(pair) {
+    while left.entry(way) is some(from) and @past_break(from, way, left) is some(pair) {
       // Several sections may hide whole ones that were let in, unless the far side is in line too.
-      is_one_section = pair == (Pair { older: from.older + way.step, newer: from.newer + way.step })
-      if not is_one_section and @sides_in_line(pair, left) < 2 { draft.has_guess = true }
-      skipped = if way is :forward {
-        Room { ..left, after: pair }
-      } else {
-        Room { ..left, before: pair }
+      if not are_neighbours(from, pair) and @sides_in_line(pair, left) < 2 {
+        draft.has_guess = true
       }
 
-      draft.pairs.append(@walk(pair, way.opposite(), skipped))
-      left.advance(way, [pair] + @walk(pair, way, left), edit draft.pairs)
+      draft.pairs.append(@walk(pair, way.opposite(), left.beyond(pair, way.opposite())))
+      draft.advance(edit left, way, [pair] + @walk(pair, way, left))
     }
   }
 
   []
-}
-
-// The match from which a room is entered when going one way.
-fn Settler.bound(self, room: Room, way: Direction) -> Pair? {
-  pair = if way is :forward { room.before } else { room.after }
-  if @whole().has(pair) { pair } else { none }
-}
-
-fn Room.advance(edit self, way: Direction, matched: [Pair], edit pairs: List<Pair>) {
-  last = matched.last() else return
-  if way is :forward { @before = last } else { @after = last }
-  pairs.extend(matched)
 }
