@@ -12,13 +12,17 @@ pub fn lengths_agree(odometry: Odometry, older: F64, newer: F64) -> Bool {
 
 pub fn median(values: [F64]) -> F64 { values.sorted_by(value => value)[(values.size - 1) / 2] }
 
-// Readings may agree by luck, so their roughness is taken some places above its median. The median
-// of n values strays by about half of √n places. The margins differ, since a margin on a whole line
-// loosens a test, and one on a block tightens it. To change any of them changes some alignments.
+// Readings may agree by luck, so their roughness is taken some places above its median. Each use
+// has its own margin, and to give it another's changes some alignments.
+// - `line` is for n readings along a whole line. Their median strays by about half of √n places, so
+//   √n keeps a short line from seeming precise.
+// - `picked` is for readings that the search chose because they agree, which seem closer still.
+// - `block` is for the sections around one block. Here the value has to stay under a limit, so a
+//   larger margin would call more even pipe patterned.
 pub table Margin | adds_root: Bool | adds_places: Size {
-  line           | true            | 0  // √n is enough for a short line not to seem precise
-  picked         | true            | 2  // the search picked these readings for agreeing, so they seem closer still
-  block          | false           | 2  // one even block after another would fail by a larger margin
+  line           | true            | 0
+  picked         | true            | 2
+  block          | false           | 2
 }
 
 // Takes the values in order. Returns none if there are too few for the margin.
